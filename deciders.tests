@@ -1,0 +1,35 @@
+// Deciders for all of the package's tests.
+
+// A stack of plates, on which order matters: `pop` names the plate that it removes.
+type StackCommand = push(List<u8>) | pop
+type StackEvent = pushed(u8) | popped(u8)
+type StackRejection = empty | full
+
+const stack_capacity = 5
+
+fn decide_stack(plates: List<u8>, command: StackCommand) -> Decision<StackEvent, StackRejection> {
+  match command {
+    :push(more) if plates.size + more.size > stack_capacity => :rejected(:full)
+    :push(more) => :accepted(more.map(plate => StackEvent.pushed(plate)))
+    :pop => :accepted([:popped(plates.last() else return :rejected(:empty))])
+  }
+}
+
+fn evolve_stack(edit plates: List<u8>, event: StackEvent) {
+  match event {
+    :pushed(plate) => plates.push(plate)
+    :popped(plate) => if plates.pop() != plate { panic("popped a plate that wasn't on top") }
+  }
+}
+
+const stack = Decider { initial: List<u8>(), decide: decide_stack, evolve: evolve_stack }
+
+// Its state is a marker and then every event that was applied, so a lost initial state shows, and
+// so does any event that's skipped, repeated or out of order.
+const recorder = Decider { initial: "^", decide: decide_recorder, evolve: evolve_recorder }
+
+fn decide_recorder(_: Text, word: Text) -> Decision<Char, Text> {
+  if word.contains("!") { :rejected("no shouting") } else { :accepted(word.char_list()) }
+}
+
+fn evolve_recorder(edit seen: Text, letter: Char) { seen.push_char(letter) }

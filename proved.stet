@@ -1,0 +1,51 @@
+// The package's laws, which users can't import.
+//
+// A proof about a stored function only covers the functions that the program stores, and would say
+// nothing if there were none. So this file stores a decider that looks its answers up in tables.
+// The proofs hold whatever is in those, and any run of any decider can be written as such tables.
+import ./deciders { Decider, Decision, History, Snapshot, Version }
+
+pub type Tabled = Decider<Int, Int, Int, Int>
+
+// Both are keyed by a state, and then a command or an event.
+pub type Decisions = Map<(Int, Int), Decision<Int, Int>>
+pub type Transitions = Map<(Int, Int), Int>
+
+pub fn tabled(initial: Int, decisions: Decisions, transitions: Transitions) -> Tabled {
+  Decider {
+    initial,
+    decide: decide_by_table(decisions, _, _),
+    evolve: evolve_by_table(transitions, _, _),
+  }
+}
+
+fn decide_by_table(decisions: Decisions, state: Int, command: Int) -> Decision<Int, Int> {
+  decisions.get((state, command)) else :accepted([])
+}
+
+fn evolve_by_table(transitions: Transitions, edit state: Int, event: Int) {
+  state = transitions.get((state, event)) else state
+}
+
+// A snapshot that's taken at any version, and resumed with any tail of the history that reaches
+// back to it, equals a rebuild of the whole history.
+pub fn resuming_equals_rebuilding(
+  decider: Tabled,
+  events: List<Int>,
+  taken_at: Version,
+  loaded_after: Version,
+) -> Bool {
+  require loaded_after <= taken_at <= events.size
+  claim succeeds and result
+
+  var snapshot = decider.rebuild(History.of(copy events[..taken_at]))
+  decider.resume(edit snapshot, History.after(loaded_after, copy events[loaded_after..]))
+  proof folds_in_parts(decider, decider.initial, events, taken_at)
+  snapshot == decider.rebuild(History.of(events))
+}
+
+proof fn folds_in_parts(decider: Tabled, state: Int, events: [Int], at: Int) {
+  require 0 <= at <= events.size
+  claim decider.folded(decider.folded(state, events[..at]), events[at..])
+    == decider.folded(state, events)
+}
