@@ -44,6 +44,46 @@ pub fn resuming_equals_rebuilding(
   snapshot == decider.rebuild(History.of(events))
 }
 
+// Whatever becomes of a command, the snapshot that `handle` leaves is one that a rebuild would
+// give. So it can go on being used, and be saved, without drifting from the history.
+pub fn handling_keeps_the_snapshot_true(
+  decider: Tabled,
+  events: List<Int>,
+  taken_at: Version,
+  expected_version: Version,
+  command: Int,
+) -> Bool {
+  require taken_at <= events.size
+  claim succeeds and result
+
+  var history = History.of(events)
+  var snapshot = decider.rebuild(History.of(copy events[..taken_at]))
+  _ = decider.handle(edit history, edit snapshot, expected_version, command) catch _ {}
+  proof folds_in_parts(decider, decider.initial, events, taken_at)
+  proof folds_in_parts(decider, decider.initial, history.events, events.size)
+  snapshot == decider.rebuild(History.of(copy history.events[..snapshot.version]))
+}
+
+// Two writers prepare commands from one snapshot, and race to append them. The history never gets
+// both commands' events, so the same money can't be spent twice.
+pub fn only_one_writer_wins(
+  decider: Tabled,
+  edit history: History<Int>,
+  snapshot: Snapshot<Int>,
+  first: Int,
+  second: Int,
+) -> Bool {
+  claim if succeeds { result }
+
+  before = copy history.events
+  first_commit = decider.prepare(snapshot, snapshot.version, first)
+  second_commit = decider.prepare(snapshot, snapshot.version, second)
+  history.append(first_commit) catch _ {}
+  history.append(second_commit) catch _ {}
+  added = history.events[before.size..]
+  added.is_empty() or added == first_commit.events or added == second_commit.events
+}
+
 proof fn folds_in_parts(decider: Tabled, state: Int, events: [Int], at: Int) {
   require 0 <= at <= events.size
   claim decider.folded(decider.folded(state, events[..at]), events[at..])
