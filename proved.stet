@@ -3,7 +3,9 @@
 // A proof about a stored function only covers the functions that the program stores, and would say
 // nothing if there were none. So this file stores a decider that looks its answers up in tables.
 // The proofs hold whatever is in those, and any run of any decider can be written as such tables.
-import ./deciders { Decider, Decision, History, Snapshot, Version }
+import ./deciders {
+  Decider, Decision, Either, History, Pair, Snapshot, Version, combine, left_events, right_events,
+}
 
 pub type Tabled = Decider<Int, Int, Int, Int>
 
@@ -88,4 +90,48 @@ proof fn folds_in_parts(decider: Tabled, state: Int, events: [Int], at: Int) {
   require 0 <= at <= events.size
   claim decider.folded(decider.folded(state, events[..at]), events[at..])
     == decider.folded(state, events)
+}
+
+// However their events are interleaved, each combined decider has the state that its own events
+// would give it alone.
+pub fn combined_evolve_as_alone(
+  left: Tabled,
+  right: Tabled,
+  events: List<Either<Int, Int>>,
+) -> Bool {
+  claim succeeds and result
+
+  both = combine(left, right)
+  together = both.rebuild(History.of(events)).state
+  proof folds_apart(left, right, events)
+  together.left == left.rebuild(History.of(left_events(events))).state
+    and together.right == right.rebuild(History.of(right_events(events))).state
+}
+
+proof fn folds_apart(left: Tabled, right: Tabled, events: [Either<Int, Int>]) {
+  spec both = combine(left, right)
+  claim both.folded(both.initial, events) == Pair {
+    left: left.folded(left.initial, left_events(events)),
+    right: right.folded(right.initial, right_events(events)),
+  }
+}
+
+// A command gets its owner's decision, marked as the owner's, whatever state the other is in.
+pub proof fn combined_decide_as_alone(
+  left: Tabled,
+  right: Tabled,
+  state: Pair<Int, Int>,
+  command: Int,
+) {
+  spec both = combine(left, right)
+
+  claim both.decide(state, :left(command)) == match left.decide(state.left, command) {
+    :accepted(events) => :accepted(events.map(event => :left(event)))
+    :rejected(reason) => :rejected(:left(reason))
+  }
+
+  claim both.decide(state, :right(command)) == match right.decide(state.right, command) {
+    :accepted(events) => :accepted(events.map(event => :right(event)))
+    :rejected(reason) => :rejected(:right(reason))
+  }
 }
