@@ -4,7 +4,8 @@
 // nothing if there were none. So this file stores a decider that looks its answers up in tables.
 // The proofs hold whatever is in those, and any run of any decider can be written as such tables.
 import ./deciders {
-  Decider, Decision, Either, History, Pair, Snapshot, Version, combine, left_events, right_events,
+  Decider, Decision, Either, History, Pair, Rejected, Snapshot, Version, combine, left_events,
+  right_events,
 }
 
 pub type Tabled = Decider<Int, Int, Int, Int>
@@ -134,4 +135,29 @@ pub proof fn combined_decide_as_alone(
     :accepted(events) => :accepted(events.map(event => :right(event)))
     :rejected(reason) => :rejected(:right(reason))
   }
+}
+
+// A scenario passes exactly when a real history of its events would give its command that outcome.
+pub fn scenarios_agree_with_handling(
+  decider: Tabled,
+  given: List<Int>,
+  command: Int,
+  expected: Decision<Int, Int>,
+) -> Bool {
+  claim succeeds and result
+
+  var history = History.of(given), snapshot = decider.start()
+  actual = Decision<Int, Int>.accepted(
+    decider.handle(edit history, edit snapshot, given.size, command)
+  ) catch Rejected { reason } {
+    :rejected(reason)
+  }
+
+  trial = decider.given(given).when(command)
+  match expected {
+    :accepted(events) => trial.then(events) catch _ { return actual != expected }
+    :rejected(reason) => trial.then_rejected(reason) catch _ { return actual != expected }
+  }
+
+  actual == expected
 }
