@@ -22,11 +22,13 @@ pub data Decider<Command, Event: Owned + Copy, State: Owned + Copy, Rejection: O
 // The state that some events lead to, one after another. The package's claims are written with it.
 pub spec fn Decider.folded(self, state: State, events: [Event]) -> State {
   if events.size == 0 { return state }
-  @evolved(@folded(state, events[..events.size - 1]), events[events.size - 1])
+  before = @folded(state, events[..events.size - 1])
+  @evolved(before, events[events.size - 1]) else before
 }
 
-// `evolve` in a form that a claim can call.
-fn Decider.evolved(self, take state: State, event: Event) -> State {
+// `evolve` in a form that a claim can call. It never returns none, but that's how a proof reads a
+// call that panics, so the claims can be proved even for an `evolve` that may overflow.
+fn Decider.evolved(self, take state: State, event: Event) -> State? {
   @evolve(edit state, event)
   state
 }

@@ -1,0 +1,33 @@
+// A bank account's rules. These two functions and the initial state are all that a decider needs.
+import deciders { Decider, Decision }
+
+pub type Cents = Int where it > 0
+
+pub type Request = deposit(Cents) | withdraw(Cents) | close
+pub type Event = deposited(Cents) | withdrawn(Cents) | closed
+pub type Rejection = insufficient_funds(balance: Int) | balance_too_large | already_closed
+pub data Account { balance: Int = 0, is_closed: Bool = false }
+
+pub const account = Decider { initial: Account {}, decide, evolve }
+
+fn decide(state: Account, request: Request) -> Decision<Event, Rejection> {
+  if state.is_closed { return :rejected(:already_closed) }
+
+  match request {
+    // An event is kept for good, so one that `evolve` couldn't apply has to be refused here.
+    :deposit(cents) if state.balance.checked_add(cents) is none => :rejected(:balance_too_large)
+    :deposit(cents) => :accepted([:deposited(cents)])
+    :withdraw(cents) if cents > state.balance => :rejected(:insufficient_funds(state.balance))
+    :withdraw(cents) => :accepted([:withdrawn(cents)])
+    :close if state.balance > 0 => :accepted([:withdrawn(state.balance), :closed])
+    :close => :accepted([:closed])
+  }
+}
+
+fn evolve(edit state: Account, event: Event) {
+  match event {
+    :deposited(cents) => state.balance += cents
+    :withdrawn(cents) => state.balance -= cents
+    :closed => state.is_closed = true
+  }
+}
