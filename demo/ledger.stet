@@ -1,0 +1,44 @@
+// Keeps an account in storage of your own, which several writers may share.
+import deciders { Commit, History, Snapshot, Stale, Version }
+import ./account { Account, Event, Request, account }
+
+const events_per_snapshot = 100
+
+// One account's storage. A real provider would be a database.
+pub port Storage {
+  latest_snapshot() within 5s -> Snapshot<Account>?
+  events_after(version: Version) within 5s -> List<Event>
+
+  // The version check and the write have to be one atomic step, such as a transaction.
+  append(commit: Commit<Event>) keeps within 5s -> appended | conflict(actual: Version)
+  save_snapshot(snapshot: Snapshot<Account>) keeps within 5s -> saved
+}
+
+pub type StorageError =
+  // Nothing was written.
+  | unreadable
+  // The events may have been written. Sending the request again with the same version is safe.
+  | unconfirmed
+
+// Handles a request from someone who last saw `expected_version`, and returns the new snapshot.
+pub fn submit(expected_version: Version, request: Request) -> Snapshot<Account> {
+  :ok(saved) = Storage.latest_snapshot() else fail StorageError.unreadable
+  var snapshot = saved else account.start()
+  saved_version = snapshot.version
+  :ok(since) = Storage.events_after(saved_version) else fail StorageError.unreadable
+  account.resume(edit snapshot, History.after(saved_version, since))
+
+  commit = account.prepare(snapshot, expected_version, request)
+  match Storage.append(commit) {
+    :appended | :cut_short(:appended) => account.apply(edit snapshot, commit)
+    :conflict(actual) | :cut_short(:conflict(actual)) => fail Stale {
+      expected: expected_version,
+      actual,
+    }
+    :timed_out | :canceled | :malformed => fail StorageError.unconfirmed
+  }
+
+  // If this is lost, the next request only has more events to read.
+  if snapshot.version - saved_version >= events_per_snapshot { _ = Storage.save_snapshot(snapshot) }
+  snapshot
+}
