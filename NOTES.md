@@ -19,3 +19,12 @@
 5. Resuming costs only the events since the snapshot.
 6. Combined deciders each decide and evolve as they would alone.
 7. A given-when-then test passes exactly when the command has the outcome that the test names.
+
+## Other rules
+- A version that's ahead of the history is stale, just as one that's behind is.
+- The version is checked first, so a stale command is never reported as rejected.
+- A command may be accepted with no events. The version then stays as it was.
+- `handle` brings an old snapshot up to date even if it then rejects the command. A stale command
+  leaves the snapshot alone.
+- A history doesn't record where each command's events end, so `resume_to` can stop among them.
+- A version past 2^56 panics before anything changes. No real history gets there.

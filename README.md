@@ -1,4 +1,130 @@
 # deciders
 
-A Stet package that runs and combines event-sourced decision logic, with version checks, snapshots
-and a given-when-then test kit.
+A Stet package for event-sourced decision logic. You write two pure functions: `decide` says whether
+a command yields events or a rejection, and `evolve` applies an event to a state. The package
+handles commands against a versioned history, takes snapshots, rebuilds state, runs two deciders as
+one, and tests them with given-when-then. It touches no storage, and needs no grants.
+
+Add it to your project with `stet add PATH_TO_THIS_FOLDER acme/deciders`, under any scope you like.
+
+```stet
+import acme/deciders { Decider, Decision, History }
+
+type Request = book(Int) | cancel(Int)
+type Event = booked(Int) | canceled(Int)
+type Rejection = taken | not_booked
+
+fn decide(seats: Set<Int>, request: Request) -> Decision<Event, Rejection> {
+  match request {
+    :book(seat) => if seats.has(seat) { :rejected(:taken) } else { :accepted([:booked(seat)]) }
+    :cancel(seat) if seats.has(seat) => :accepted([:canceled(seat)])
+    :cancel(_) => :rejected(:not_booked)
+  }
+}
+
+fn evolve(edit seats: Set<Int>, event: Event) {
+  match event {
+    :booked(seat) => seats.add(seat)
+    :canceled(seat) => _ = seats.swap_remove(seat)
+  }
+}
+
+const show = Decider { initial: Set<Int>(), decide, evolve }
+
+fn main() {
+  var history = History<Event>(), snapshot = show.start()
+
+  // The number is the version that the sender last saw, which is how many events there were.
+  events = show.handle(edit history, edit snapshot, 0, :book(7))
+  Console.print("{events}")  // [booked(7)]
+
+  _ = show.handle(edit history, edit snapshot, 0, :book(8)) catch problem {
+    Console.print("{problem}")  // expected version 0, but found version 1
+  }
+
+  Console.print("{show.rebuild(history).state}")  // Set { 7 }
+}
+
+test "a seat can be booked again only once it's canceled" {
+  expect show.given([:booked(7)]).when(:book(7)).then_rejected(:taken) succeeds
+  expect show.given([:booked(7), :canceled(7)]).when(:book(7)).then([:booked(7)]) succeeds
+}
+```
+
+`decide` and `evolve` are named functions, which can't use ports. Pass the time or a dice roll in
+the command, and settings as in `decide: decide_with(limits, _, _)`. Events are kept for good, so
+`decide` has to reject anything on which `evolve` would panic.
+
+[demo/main.stet](demo/main.stet) is a program that runs a bank account, alone and combined.
+
+## Commands and snapshots
+A `Snapshot` is a version and the state at that version. To keep one, copy or save it.
+
+| A decider's call | What it does | Fails with |
+|-|-|-|
+| `start()` | Returns the snapshot of an empty history | |
+| `rebuild(history)` | Folds a whole history into a snapshot | `OutOfRange` |
+| `resume(edit snapshot, history)` | Applies the events since the snapshot | `OutOfRange` |
+| `resume_to(edit snapshot, history, version)` | The same, up to a version, as for a replay | `OutOfRange` |
+| `handle(edit history, edit snapshot, version, command)` | Resumes, decides, appends and returns the events | `Stale`, `Rejected`, `OutOfRange` |
+| `prepare(snapshot, version, command)` | Decides, and returns a `Commit` for you to write | `Stale`, `Rejected` |
+| `apply(edit snapshot, commit)` | Brings a snapshot past a commit that was written | `Stale` |
+
+`History.of(events)` is a whole history, and `History.after(version, events)` is just its end.
+`OutOfRange` means that the events given don't reach the snapshot, or that it's ahead of them. Stet
+lets a function pass on only one type of `Rejected`, so one that calls deciders with different
+rejection types has to catch them.
+
+## Your own storage
+[demo/ledger.stet](demo/ledger.stet) shows these steps, with writers who race.
+
+1. Load a snapshot, or `start()`, and `resume` it with `History.after(snapshot.version, events)`.
+2. `prepare` the command.
+3. **In one atomic step,** check that storage is at `commit.expected_version` and append all of
+   `commit.events`. The package can't do this for you. `History.append` is the model to follow.
+4. If that worked, `apply` the commit. Save the snapshot as often as you like.
+
+`Snapshot`, `Commit`, `Either` and `Pair` can be written as JSON or bytes if your types can. A
+snapshot doesn't record where it came from. Keep it with its own history, and discard it if you
+change `evolve` or `initial`, or restore an older history.
+
+## Combining deciders
+`combine(left, right)` is a decider whose commands, events and rejections are `:left(…)` or
+`:right(…)`, and whose state is `Pair { left, right }`. The two share one history, and so one
+version. Combine the result again for three or more, which nests the events that you store.
+
+- `.routed(route)` lets it take your own flat type of command. `route` says who owns each one.
+- `left_events(events)` and `right_events(events)` give each one's share of the history.
+
+## Testing a decider
+`given(events).when(command)` is followed by `then(events)` or `then_rejected(reason)`. Any other
+outcome fails with a `Mismatch`, whose fields the test runner prints. If your types are printable,
+`"{mismatch}"` lays them out:
+
+    the event at index 0 is wrong
+      given:    [booked(7)]
+      state:    Set { 7 }
+      when:     book(8)
+      expected: accepted([booked(9)])
+      actual:   accepted([booked(8)])
+
+## What's proved
+The proofs are for a decider over Ints that looks up its answers in arbitrary tables, so they don't
+depend on what it decides. Other types run the same generic code, and are tested. The proofs cover
+calls that don't panic. [proved.stet](proved.stet) has the laws that span several calls.
+
+- `handle` appends nothing for a stale or rejected command. For an accepted one it appends exactly
+  the events that `decide` gave for the latest state, and earlier events stay as they were.
+- Of two commands that were prepared from one snapshot, a `History` gets the events of at most one.
+- Resuming a snapshot from any version equals rebuilding the whole history, and so does the snapshot
+  that `handle` leaves, for the events up to its version.
+- Resuming calls `evolve` once for each event since the snapshot. If the events don't reach the
+  snapshot, it fails and changes nothing.
+- Two combined deciders each decide as they would alone, and have the state that their own events
+  would give them alone.
+- A given-when-then test passes exactly when `handle` would give that outcome.
+
+These are only tested: `routed`, three deciders combined, which difference a report names and its
+wording, JSON and bytes, the demos, and running time. A million commands on a state that grows to a
+million entries take under a second ([test/large.stet](test/large.stet)). That a version stays within
+2^56 is checked at run time. Nothing here can check that your storage's write is atomic.
