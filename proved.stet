@@ -43,6 +43,8 @@ pub fn resuming_equals_rebuilding(
 
   var snapshot = decider.rebuild(History.of(copy events[..taken_at]))
   decider.resume(edit snapshot, History.after(loaded_after, copy events[loaded_after..]))
+
+  // Folding up to the snapshot and then the rest is the same as folding them all.
   proof folds_in_parts(decider, decider.initial, events, taken_at)
   snapshot == decider.rebuild(History.of(events))
 }

@@ -100,11 +100,7 @@ fn Decider.fold(self, edit state: State, events: [Event]) {
   claim identical(state, @folded(old state, events))
   claim Decider.evolve_once.calls.size == events.size
 
-  for done, event in events {
-    invariant identical(state, @folded(old state, events[..done]))
-
-    @evolve_once(edit state, event)
-  }
+  for event in events { @evolve_once(edit state, event) }
 }
 
 // A claim can't count the calls of a stored function, so they go through here.
