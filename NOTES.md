@@ -1,14 +1,5 @@
 # Notes
 
-## Open questions
-- **Do combined deciders share a version?** The spec says that each behaves as it would alone, and
-  also that the two run as one. Here they share one history, and so one version. Each decides and
-  evolves as it would alone, but one's events make the other's pending command stale. For
-  separate versions, keep separate histories.
-- **Should a snapshot say which history and functions it came from?** The spec promises equal
-  results only "with the same functions", and leaves storage to the caller. So a snapshot holds just
-  a version and a state, and the caller has to discard it if `evolve` or `initial` changes.
-
 ## Rules that must always hold
 1. A command that's rejected, or that carries a stale version, appends nothing.
 2. An accepted command appends all of its events together and in order, and earlier events never
@@ -19,6 +10,10 @@
 5. Resuming costs only the events since the snapshot.
 6. Combined deciders each decide and evolve as they would alone.
 7. A given-when-then test passes exactly when the command has the outcome that the test names.
+8. Combined deciders share one history and one version, so one's events make the other's pending
+   command stale.
+9. A snapshot holds only a version and a state. The caller keeps it with its own history and
+   functions.
 
 ## Other rules
 - A version that's ahead of the history is stale, just as one that's behind is.
