@@ -1,0 +1,52 @@
+import deciders { Either, History }
+
+test "a combined decider's report prints" {
+  var report = ""
+  trial = both.given([:left(:booked(7)), :right(5)]).when(:left(:book(8)))
+  trial.then([:left(:booked(9))]) catch mismatch { report = "{mismatch}" }
+
+  expect report == """
+    the event at index 0 is wrong
+      given:    [left(booked(7)), right(5)]
+      state:    Pair \{ left: Set \{ 7 }, right: 5 }
+      when:     left(book(8))
+      expected: accepted([left(booked(9))])
+      actual:   accepted([left(booked(8))])
+    """
+}
+
+fn printed_outcome(version: Size, amount: Int) -> Text {
+  var history = History<Either<Event, Int>>(), snapshot = both.start()
+  events = both.handle(edit history, edit snapshot, version, :right(amount)) catch problem {
+    return "{problem}"
+  }
+
+  "{events}"
+}
+
+test printed_outcome {
+  0, -1 => `the command was rejected: right("negative")`
+  1, 5  => "expected version 1, but found version 0"
+  0, 5  => "[right(5)]"
+}
+
+test "a rejection prints through two levels of combining" {
+  three = combine(both, seats)
+  var printed = ""
+  _ = three.prepare(three.start(), 0, :left(:right(-1))) catch problem { printed = "{problem}" }
+  expect printed == `the command was rejected: left(right("negative"))`
+}
+
+test "a lone decider's text rejection has no quotes" {
+  var printed = ""
+  _ = tally.prepare(tally.start(), 0, -1) catch problem { printed = "{problem}" }
+  expect printed == "the command was rejected: negative"
+}
+
+test "a snapshot, a commit and a decision print" {
+  snapshot = seats.rebuild(History.of([:booked(7)]))
+  commit = seats.prepare(seats.start(), 0, :book(7))
+  expect "{snapshot}" == `Snapshot { version: 1, state: Set { 7 } }`
+  expect "{commit}" == `Commit { expected_version: 0, events: [booked(7)] }`
+  expect "{seats.decide(Set(), :book(7))}" == "accepted([booked(7)])"
+}
