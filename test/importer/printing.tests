@@ -1,0 +1,97 @@
+import deciders
+
+data Guest { name: Text, seat: Int?, photo: List<u8> }
+type Plan = empty | split(List<Plan>) | seated(guest: Guest)
+type Name = distinct Text
+type Row = Text where it.size <= 3
+type Usd = Decimal(2)
+
+type Pin { digits: Text }
+
+Pin is Shown {
+  fn text(self) -> Text { "[{@digits.size} \"digits\"]" }
+}
+
+test "snapshots print as a user's own records do" (
+  version: Size,
+  text: Text,
+  letter: Char,
+  byte: u8,
+  guests: Map<Text, List<Guest>>,
+  pin: Pin,
+) {
+  expect "{deciders.Snapshot { version, state: text }}" == "{Snapshot { version, state: text }}"
+  expect "{deciders.Snapshot { version, state: letter }}" == "{Snapshot { version, state: letter }}"
+  expect "{deciders.Snapshot { version, state: byte }}" == "{Snapshot { version, state: byte }}"
+  expect "{deciders.Snapshot { version, state: guests }}" == "{Snapshot { version, state: guests }}"
+  expect "{deciders.Snapshot { version, state: pin }}" == "{Snapshot { version, state: pin }}"
+}
+
+test "commits print as a user's own records do" (
+  expected_version: Size,
+  texts: List<Text>,
+  bytes: List<u8>,
+  plans: List<Plan>,
+) {
+  expect "{deciders.Commit { expected_version, events: texts }}"
+    == "{Commit { expected_version, events: texts }}"
+  expect "{deciders.Commit { expected_version, events: bytes }}"
+    == "{Commit { expected_version, events: bytes }}"
+  expect "{deciders.Commit { expected_version, events: plans }}"
+    == "{Commit { expected_version, events: plans }}"
+}
+
+test "decisions print as a user's own variants do" (
+  plans: List<Plan>,
+  bytes: List<u8>,
+  text: Text,
+  names: Set<Name>,
+) {
+  expect "{deciders.Decision<Plan, Text>.accepted(plans)}"
+    == "{Decision<Plan, Text>.accepted(plans)}"
+  expect "{deciders.Decision<u8, Text>.accepted(bytes)}" == "{Decision<u8, Text>.accepted(bytes)}"
+  expect "{deciders.Decision<Plan, Text>.rejected(text)}" == "{Decision<Plan, Text>.rejected(text)}"
+  expect "{deciders.Decision<Int, Set<Name>>.rejected(names)}"
+    == "{Decision<Int, Set<Name>>.rejected(names)}"
+}
+
+test "combined states print at any depth" (
+  name: Name,
+  row: Row,
+  price: Usd,
+  seats: Set<Int>,
+  plan: (Plan, F64),
+) {
+  theirs = deciders.Pair {
+    left: deciders.Pair { left: deciders.Pair { left: name, right: row }, right: price },
+    right: deciders.Pair { left: seats, right: plan },
+  }
+
+  ours = Pair {
+    left: Pair { left: Pair { left: name, right: row }, right: price },
+    right: Pair { left: seats, right: plan },
+  }
+
+  expect "{theirs}" == "{ours}"
+}
+
+test "combined commands, events and rejections print at any depth" (
+  ours: Either<Either<Text, Plan>, Either<Pin, Char>>,
+) {
+  theirs: deciders.Either<deciders.Either<Text, Plan>, deciders.Either<Pin, Char>> = match ours {
+    :left(:left(text)) => :left(:left(text))
+    :left(:right(plan)) => :left(:right(plan))
+    :right(:left(pin)) => :right(:left(pin))
+    :right(:right(letter)) => :right(:right(letter))
+  }
+
+  expect "{theirs}" == "{ours}"
+  expect "{[theirs]}" == "{[ours]}"
+  expect "{deciders.Rejected { reason: theirs }}" == "the command was rejected: {ours}"
+}
+
+test "an optional and () print as parts, though not by themselves" (state: Int?, text: Text?) {
+  expect "{deciders.Snapshot { version: 1, state }}" == "{Snapshot { version: 1, state }}"
+  expect "{deciders.Pair { left: (), right: text }}" == "{Pair { left: (), right: text }}"
+  expect "{deciders.Either<Int?, ()>.left(state)}" == "{Either<Int?, ()>.left(state)}"
+}
