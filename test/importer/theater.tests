@@ -1,4 +1,4 @@
-import deciders { Either, History }
+import deciders { Either, History, Mismatch, Rejected }
 
 test "a combined decider's report prints" {
   var report = ""
@@ -49,4 +49,28 @@ test "a snapshot, a commit and a decision print" {
   expect "{snapshot}" == `Snapshot { version: 1, state: Set { 7 } }`
   expect "{commit}" == `Commit { expected_version: 0, events: [booked(7)] }`
   expect "{seats.decide(Set(), :book(7))}" == "accepted([booked(7)])"
+}
+
+// This can't be printed, since it isn't a `data` record.
+type Token { code: Text }
+
+fn decide_door(last: Token, token: Token) -> Decision<Token, Token> {
+  if token == last { :rejected(token) } else { :accepted([token]) }
+}
+
+fn evolve_door(edit last: Token, token: Token) { last = token }
+
+test "a decider whose types don't print can be run, combined and tested" {
+  token = Token { code: "a" }
+  door = Decider { initial: Token { code: "" }, decide: decide_door, evolve: evolve_door }
+  hall = combine(door, seats)
+  var history = History<Either<Token, Event>>(), snapshot = hall.start()
+  expect hall.handle(edit history, edit snapshot, 0, :left(token)) == [:left(token)]
+  expect hall.handle(edit history, edit snapshot, 1, :left(token)) fails Rejected { .. }
+  expect hall.rebuild(history) == snapshot
+  expect door.given([token]).when(token).then_rejected(token) succeeds
+  expect hall.given([]).when(:left(token)).then([]) fails Mismatch {
+    difference: :extra_event(0),
+    ..,
+  }
 }

@@ -1,0 +1,30 @@
+import codec
+
+const snapshot = Snapshot<Pair<Count, Text>> {
+  version: 1,
+  state: Pair { left: Count { n: 1 }, right: "a" },
+}
+
+const archive = Archive {
+  snapshot,
+  commit: Commit { expected_version: 1, events: [:left(Count { n: 2 }), :right("b")] },
+  decisions: [:accepted([Count { n: 3 }]), :rejected("no")],
+}
+
+// Callers keep these for years, so they mustn't change.
+test "the exact JSON and bytes" {
+  expect json.encode(archive)
+    == `{"snapshot":{"version":1,"state":{"left":{"n":1},"right":"a"}},`
+      + `"commit":{"expected_version":1,"events":[{"left":{"n":2}},{"right":"b"}]},`
+      + `"decisions":[{"accepted":[{"n":3}]},{"rejected":"no"}]}`
+  expect codec.hex(bytes.encode(archive))
+    == "832ea1b7e3bdfe82c74ae6e88206553afe4161813ddf0101825cf118fd"
+      + "62c13afe813ddf02c1065541620162c1802aa1013ddf03c1389e426e6f"
+  expect json.decode<Archive>(json.encode(archive)) == archive
+  expect bytes.try_decode<Archive>(bytes.encode(archive)) == archive
+}
+
+test "a format that the package doesn't name writes the fields too" {
+  expect xml.encode(Export { snapshot }, "export")
+    .contains("<version>1</version><state><left><n>1</n></left><right>a</right></state>")
+}
