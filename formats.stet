@@ -1,18 +1,12 @@
-// Lets a caller save these types as JSON or as bytes, if its own types can be.
+// Lets a caller save these types as JSON, as bytes or in any other format, if its own types can be.
+// A format refuses a type that has its own wording, unless it has one of these lines.
 
 part of deciders
 
-import bytes { Bytes }
-import json { Json }
+import format { Coded }
 
-pub Snapshot<State: Json> is Json
-pub Snapshot<State: Bytes<For>> is Bytes
-
-pub Commit<Event: Json> is Json
-pub Commit<Event: Bytes<For>> is Bytes
-
-pub Either<Left: Json, Right: Json> is Json
-pub Either<Left: Bytes<For>, Right: Bytes<For>> is Bytes
-
-pub Pair<Left: Json, Right: Json> is Json
-pub Pair<Left: Bytes<For>, Right: Bytes<For>> is Bytes
+pub Snapshot<State: Coded<F>> is Coded
+pub Commit<Event: Coded<F>> is Coded
+pub Decision<Event: Coded<F>, Rejection: Coded<F>> is Coded
+pub Either<Left: Coded<F>, Right: Coded<F>> is Coded
+pub Pair<Left: Coded<F>, Right: Coded<F>> is Coded

@@ -1,3 +1,6 @@
+import bytes
+import json { Json }
+
 type SavedSnapshot = Snapshot<Pair<Int, Text>>
 type SavedCommit = Commit<Either<Int, Text>>
 
