@@ -90,8 +90,31 @@ test "combined commands, events and rejections print at any depth" (
   expect "{deciders.Rejected { reason: theirs }}" == "the command was rejected: {ours}"
 }
 
-test "an optional and () print as parts, though not by themselves" (state: Int?, text: Text?) {
+data Slot { number: Int?, text: Text?, nothing: () }
+
+test "optionals and () print inside a user's record" (state: Slot) {
   expect "{deciders.Snapshot { version: 1, state }}" == "{Snapshot { version: 1, state }}"
-  expect "{deciders.Pair { left: (), right: text }}" == "{Pair { left: (), right: text }}"
-  expect "{deciders.Either<Int?, ()>.left(state)}" == "{Either<Int?, ()>.left(state)}"
+  expect "{deciders.Pair { left: 1, right: state }}" == "{Pair { left: 1, right: state }}"
+  expect "{deciders.Either<Slot, Int>.left(state)}" == "{Either<Slot, Int>.left(state)}"
+}
+
+fn printed<State: Shown + Owned + Copy>(state: State) -> Text {
+  "{deciders.Snapshot { version: 0, state }}"
+}
+
+test "generic code can print a snapshot" {
+  expect printed<Text>("a") == `Snapshot { version: 0, state: "a" }`
+}
+
+type Tree =
+  | leaf
+  | fork(deciders.Pair<Tree, Tree>)
+  | turn(deciders.Either<Tree, Int>)
+  | saved(deciders.Snapshot<Tree>)
+
+test "a type prints that holds itself inside the package's types" {
+  saved = Tree.saved(deciders.Snapshot { version: 0, state: :leaf })
+  tree = Tree.fork(deciders.Pair { left: :turn(:left(:leaf)), right: saved })
+  expect "{tree}"
+    == `fork(Pair { left: turn(left(leaf)), right: saved(Snapshot { version: 0, state: leaf }) })`
 }
