@@ -1,5 +1,11 @@
 # Notes
 
+## Open questions
+- **May a log line put quotes around a value?** Rule 11 holds in a string, but `Log.line` and
+  `Console.line` quote and escape the whole text of a `Snapshot`, an `Either` or a `Pair`, even one
+  of plain numbers, which Stet would otherwise log bare. The only other choice is to word them as
+  log lines, which would change their quotes and escapes in strings, and cut long ones short.
+
 ## Rules that must always hold
 1. A command that's rejected, or that carries a stale version, appends nothing.
 2. An accepted command appends all of its events together and in order, and earlier events never
@@ -14,6 +20,11 @@
    command stale.
 9. A snapshot holds only a version and a state. The caller keeps it with its own history and
    functions.
+10. If a user's types print, then so do these in the user's own project, for deciders alone or
+    combined to any depth: a command's failure, a test report, a snapshot, a commit, a decision, and
+    combined commands, events, rejections and states.
+11. Their text doesn't change, and nor do the saved forms, as JSON and as bytes.
+12. A decider whose types don't print can still be run, combined and tested.
 
 ## Other rules
 - A version that's ahead of the history is stale, just as one that's behind is.

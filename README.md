@@ -84,9 +84,13 @@ rejection types has to catch them.
    `commit.events`. The package can't do this for you. `History.append` is the model to follow.
 4. If that worked, `apply` the commit. Save the snapshot as often as you like.
 
-`Snapshot`, `Commit`, `Either` and `Pair` can be written as JSON or bytes if your types can. A
-snapshot doesn't record where it came from. Keep it with its own history, and discard it if you
+A snapshot doesn't record where it came from. Keep it with its own history, and discard it if you
 change `evolve` or `initial`, or restore an older history.
+
+`Snapshot`, `Commit`, `Decision`, `Either` and `Pair` can be written as JSON, as bytes or in another
+format if your types can. If you ran `stet accept` with a copy of this package that had no
+printing.stet, Stet reports `old-bytes` for them and for your records that hold them. The bytes are
+the same, so run `stet accept` with the `:same` words that the errors give.
 
 ## Combining deciders
 `combine(left, right)` is a decider whose commands, events and rejections are `:left(…)` or
@@ -108,6 +112,21 @@ outcome fails with a `Mismatch`, whose fields the test runner prints. If your ty
       expected: accepted([booked(9)])
       actual:   accepted([booked(8)])
 
+## Printing
+A command's failure, a `Mismatch`, a `Snapshot`, a `Commit`, a `Decision`, an `Either` and a `Pair`
+each print whenever your types in them do, at any depth of combining.
+
+    the command was rejected: left(right("negative"))
+    Snapshot { version: 2, state: Pair { left: Set { 7 }, right: 5 } }
+    Commit { expected_version: 0, events: [booked(7)] }
+
+Each of your types has to print by itself. An optional, `()` and a list of bytes don't, so neither
+does a `Snapshot<Int?>` or an `Either<(), Text>`. To print one, put it in a `data` record or a
+variant, as in `data Slot { number: Int? }`. A decider whose types don't print can still be run,
+combined and tested.
+
+`Log.line` and `Console.line` treat these texts as data, so they quote and escape them.
+
 ## What's proved
 The proofs are for a decider over Ints that looks up its answers in arbitrary tables, so they don't
 depend on what it decides. Other types run the same generic code, and are tested. The proofs cover
@@ -125,6 +144,8 @@ calls that don't panic. [proved.stet](proved.stet) has the laws that span severa
 - A given-when-then test passes exactly when `handle` would give that outcome.
 
 These are only tested: `routed`, three deciders combined, which difference a report names and its
-wording, JSON and bytes, the demos, and running time. A million commands on a state that grows to a
-million entries take under a second ([test/large.stet](test/large.stet)). That a version stays within
-2^56 is checked at run time. Nothing here can check that your storage's write is atomic.
+wording, printing, the saved forms, the demos, and running time. Printing and saving are also tested
+from a separate project that has added the package ([test/importer.sh](test/importer.sh)). A million
+commands on a state that grows to a million entries take under a second
+([test/large.stet](test/large.stet)). That a version stays within 2^56 is checked at run time.
+Nothing here can check that your storage's write is atomic.
