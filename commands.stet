@@ -104,11 +104,16 @@ pub fn Decider.handle(
     }
   }
 
+  // The history never gets an event on which `evolve` panics, since the snapshot takes it first.
+  claim before History<Event>.append(_, written) {
+    any Decider<Command, Event, State, Rejection>.apply(_, _, applied) returned _ {
+      identical(applied, written)
+    }
+  }
+
   check_version(expected_version, history.version())
   @resume(edit snapshot, history)
   commit = @prepare(snapshot, expected_version, command)
-
-  // The history comes last, so that it never gets an event on which `evolve` panics.
   @apply(edit snapshot, commit)
   history.append(commit)
   commit.events
