@@ -1,5 +1,5 @@
 // Keeps an account in storage of your own, which several writers may share.
-import deciders { Commit, History, Snapshot, Stale, Version }
+import deciders { Commit, History, Rejected, Snapshot, Stale, Version }
 import ./account { Account, Event, Request, account }
 
 const events_per_snapshot = 100
@@ -22,6 +22,24 @@ pub type StorageError =
 
 // Handles a request from someone who last saw `expected_version`, and returns the new snapshot.
 pub fn submit(expected_version: Version, request: Request) -> Snapshot<Account> {
+  // It writes at most once, and only on condition that storage is at the sender's version.
+  claim Storage.append.calls.size <= 1
+  claim before Storage.append(commit) { commit.expected_version == expected_version }
+
+  // The sender is told what became of the write.
+  claim every Storage.append(_) returned answer {
+    match answer {
+      :appended | :cut_short(:appended) => succeeds
+      :conflict(version) | :cut_short(:conflict(version)) =>
+        fails Stale { expected, actual } and expected == expected_version and actual == version
+      :timed_out | :canceled | :malformed => fails StorageError.unconfirmed
+    }
+  }
+
+  // Nobody hears that nothing was written when something may have been, or the other way around.
+  claim if fails StorageError.unreadable or fails Rejected { Storage.append never called }
+  claim if succeeds or fails StorageError.unconfirmed { Storage.append called }
+
   :ok(saved) = Storage.latest_snapshot() else fail StorageError.unreadable
   var snapshot = saved else account.start()
   saved_version = snapshot.version

@@ -41,6 +41,32 @@ test "a rejected or stale request isn't written" {
   expect Storage.append never called
 }
 
+test "a write that gets no answer is unconfirmed, and isn't sent again" {
+  Storage.append.answer_next(each(:timed_out, :canceled, :malformed))
+  expect submit(0, :deposit(1)) fails StorageError.unconfirmed
+  expect Storage.append.calls.size == 1
+}
+
+test "a write whose reply is lost is unconfirmed, and sending it again finds it there" {
+  simulate(replay: "lost_reply(Storage.append, 1)", () => {
+    expect submit(0, :deposit(100)) fails StorageError.unconfirmed
+  })
+
+  expect submit(0, :deposit(100)) fails Stale { expected: 0, actual: 1 }
+  expect Storage.history.events == [:deposited(100)]
+}
+
+test "a conflict gives the sender's version as expected, and storage's as actual" {
+  _ = submit(0, :deposit(100))
+  Storage.append.answer_next(each(:conflict(3), :cut_short(:conflict(3))))
+  expect submit(1, :withdraw(1)) fails Stale { expected: 1, actual: 3 }
+}
+
+test "a write that's confirmed late has still succeeded" {
+  Storage.append.answer_next(:cut_short(:appended))
+  expect submit(0, :deposit(5)) == Snapshot { version: 1, state: Account { balance: 5 } }
+}
+
 // Returns whether the request was confirmed.
 fn try_to_empty_account(writer: Int) -> Bool {
   _ = submit(1, if writer == 0 { :close } else { :withdraw(100) }) catch _ { return false }
