@@ -26,6 +26,32 @@ pub fn submit(expected_version: Version, request: Request) -> Snapshot<Account> 
   claim Storage.append.calls.size <= 1
   claim before Storage.append(commit) { commit.expected_version == expected_version }
 
+  // It writes what `decide` says of the saved snapshot and all of the events since.
+  claim before Storage.append(commit) {
+    last Storage.latest_snapshot returned :ok(saved)
+      and last Storage.events_after(from) returned :ok(since)
+      and from == (saved?.version else 0)
+      and from + since.size == expected_version
+      and account.decide(state_after(saved, since), request) == :accepted(commit.events)
+  }
+
+  // A request that's up to date, and that `decide` accepts, is always sent to storage.
+  claim Storage.append called
+    or not (last Storage.latest_snapshot returned :ok(saved)
+      and last Storage.events_after returned :ok(since)
+      and (saved?.version else 0) + since.size == expected_version
+      and account.decide(state_after(saved, since), request) is :accepted(_))
+
+  // It only saves a snapshot of events that storage has confirmed.
+  claim before Storage.save_snapshot(newer) {
+    last Storage.latest_snapshot returned :ok(saved)
+      and last Storage.events_after returned :ok(since)
+      and last Storage.append(commit) returned answer
+      and answer is :appended | :cut_short(:appended)
+      and newer.version == expected_version + commit.events.size
+      and newer.state == account.folded(state_after(saved, since), commit.events)
+  }
+
   // The sender is told what became of the write.
   claim every Storage.append(_) returned answer {
     match answer {
@@ -39,6 +65,10 @@ pub fn submit(expected_version: Version, request: Request) -> Snapshot<Account> 
   // Nobody hears that nothing was written when something may have been, or the other way around.
   claim if fails StorageError.unreadable or fails Rejected { Storage.append never called }
   claim if succeeds or fails StorageError.unconfirmed { Storage.append called }
+
+  // A read that fails is never taken for an empty account.
+  claim (fails StorageError.unreadable)
+    == not (Storage.latest_snapshot returned :ok(_) and Storage.events_after returned :ok(_))
 
   :ok(saved) = Storage.latest_snapshot() else fail StorageError.unreadable
   var snapshot = saved else account.start()
@@ -59,4 +89,8 @@ pub fn submit(expected_version: Version, request: Request) -> Snapshot<Account> 
   // If this is lost, the next request only has more events to read.
   if snapshot.version - saved_version >= events_per_snapshot { _ = Storage.save_snapshot(snapshot) }
   snapshot
+}
+
+spec fn state_after(saved: Snapshot<Account>?, since: [Event]) -> Account {
+  account.folded(saved?.state else account.initial, since)
 }

@@ -41,6 +41,27 @@ test "a rejected or stale request isn't written" {
   expect Storage.append never called
 }
 
+test "a request whose snapshot can't be read isn't written" {
+  Storage.latest_snapshot.answer_next(each(:timed_out, :canceled, :malformed))
+  expect submit(0, :deposit(1)) fails StorageError.unreadable
+  expect Storage.append never called
+}
+
+test "a request whose events can't all be read isn't written" {
+  _ = submit(0, :deposit(100))
+  Storage.events_after.answer_next(each(:timed_out, :canceled, :malformed, :cut_short(:ok([]))))
+  expect submit(1, :withdraw(1)) fails StorageError.unreadable
+  expect Storage.append.calls.size == 1
+}
+
+test "a snapshot that isn't saved fails no request, and the next one saves another" {
+  for version in 0..99 { _ = submit(version, :deposit(1)) }
+  Storage.save_snapshot.answer_next(each(:timed_out, :canceled, :malformed))
+  expect submit(99, :deposit(1)).version == 100 and Storage.snapshot is none
+  _ = submit(100, :deposit(1))
+  expect Storage.snapshot == Snapshot { version: 101, state: Account { balance: 101 } }
+}
+
 test "a write that gets no answer is unconfirmed, and isn't sent again" {
   Storage.append.answer_next(each(:timed_out, :canceled, :malformed))
   expect submit(0, :deposit(1)) fails StorageError.unconfirmed
@@ -90,4 +111,21 @@ test "a request that's sent again after any failure is written once, and whole" 
   simulate(() => { _ = tasks.map_index(2, _ => try_to_empty_account(0)) })
   _ = try_to_empty_account(0)
   expect Storage.history.events == [:deposited(100), :withdrawn(100), :closed]
+}
+
+test "whatever fails, what the sender is told is true of storage" {
+  for version in 0..99 { _ = submit(version, :deposit(1)) }
+  problem: StorageError? = simulate(() => {
+    _ = submit(99, :close) catch StorageError(problem) { return problem }
+    none
+  })
+
+  added = Storage.history.events[99..]
+  match problem {
+    none => expect added == [:withdrawn(99), :closed]
+    some(:unreadable) => expect added.is_empty()
+    some(:unconfirmed) => expect added.is_empty() or added == [:withdrawn(99), :closed]
+  }
+
+  if Storage.snapshot is some(saved) { expect saved == account.rebuild(Storage.history) }
 }
