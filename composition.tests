@@ -84,3 +84,24 @@ test "combined deciders behave as they do alone" (commands: List<Either<StackCom
     expect right_events(history.events) == word_history.events
   }
 }
+
+test "a routed command is handled just as its owner's marked one is" (chores: List<Chore>) {
+  marked = combine(both, stack)
+  kitchen = marked.routed(owner_of)
+  var history = History<Either<BothEvent, StackEvent>>(), snapshot = kitchen.start()
+  for chore in chores {
+    version = history.version()
+    match marked.decide(snapshot.state, owner_of(chore)) {
+      :accepted(events) =>
+        expect kitchen.handle(edit history, edit snapshot, version, chore) == events
+      :rejected(reason) => expect kitchen.handle(
+        edit history,
+        edit snapshot,
+        version,
+        chore,
+      ) fails Rejected { reason: given } and given == reason
+    }
+
+    expect snapshot == marked.rebuild(history)
+  }
+}

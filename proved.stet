@@ -139,6 +139,52 @@ pub proof fn combined_decide_as_alone(
   }
 }
 
+// Says who owns each of a caller's commands, and what it means to that owner.
+pub type Routes = Map<Int, Either<Int, Int>>
+
+type Routed = Decider<Int, Either<Int, Int>, Pair<Int, Int>, Either<Int, Int>>
+
+fn routed_by_table(left: Tabled, right: Tabled, routes: Routes) -> Routed {
+  combine(left, right).routed(route_by_table(routes, _))
+}
+
+fn route_by_table(routes: Routes, command: Int) -> Either<Int, Int> {
+  routes.get(command) else :left(command)
+}
+
+// A routed command is decided just as the marked one that `route` turns it into. By the law above,
+// that's as its owner would decide it alone.
+pub proof fn routed_commands_reach_their_owner(
+  left: Tabled,
+  right: Tabled,
+  routes: Routes,
+  state: Pair<Int, Int>,
+  command: Int,
+) {
+  claim routed_by_table(left, right, routes).decide(state, command)
+    == combine(left, right).decide(state, route_by_table(routes, command))
+}
+
+// Routing changes no state, so a history or a snapshot is as good with it as without it.
+pub fn routing_keeps_the_state(
+  left: Tabled,
+  right: Tabled,
+  routes: Routes,
+  events: List<Either<Int, Int>>,
+) -> Bool {
+  claim succeeds and result
+
+  proof folds_alike(left, right, routes, events)
+  routed_by_table(left, right, routes).rebuild(History.of(events))
+    == combine(left, right).rebuild(History.of(events))
+}
+
+proof fn folds_alike(left: Tabled, right: Tabled, routes: Routes, events: [Either<Int, Int>]) {
+  spec both = combine(left, right)
+  spec routed = routed_by_table(left, right, routes)
+  claim routed.folded(routed.initial, events) == both.folded(both.initial, events)
+}
+
 // A scenario passes exactly when a real history of its events would give its command that outcome.
 pub fn scenarios_agree_with_handling(
   decider: Tabled,
