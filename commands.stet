@@ -51,6 +51,10 @@ pub fn Decider.prepare(
 pub fn Decider.apply(self, edit snapshot: Snapshot<State>, commit: Commit<Event>) fails Stale {
   claim succeeds == (commit.expected_version == old snapshot.version)
   claim if fails { identical(snapshot, old snapshot) }
+  claim if fails Stale { expected, actual } {
+    expected == commit.expected_version and actual == snapshot.version
+  }
+
   claim if succeeds {
     snapshot.version == old snapshot.version + commit.events.size
       and identical(snapshot.state, @folded(old snapshot.state, commit.events))
@@ -64,6 +68,10 @@ pub fn Decider.apply(self, edit snapshot: Snapshot<State>, commit: Commit<Event>
 // Appends all of a commit's events, or none if it's stale. Your own storage has to do the same.
 pub fn History.append(edit self, commit: Commit<Event>) fails Stale {
   claim succeeds == (commit.expected_version == (old self).version())
+  claim if fails Stale { expected, actual } {
+    expected == commit.expected_version and actual == @version()
+  }
+
   claim @start == old @start
   claim identical(@events, if succeeds { old @events + commit.events } else { old @events })
 
@@ -89,7 +97,10 @@ pub fn Decider.handle(
 
   // The outcome is what `decide` says of the state after all of the history's events.
   claim if expected_version != before.version() {
-    fails Stale and identical(snapshot, old snapshot)
+    fails Stale { expected, actual }
+      and expected == expected_version
+      and actual == before.version()
+      and identical(snapshot, old snapshot)
   } else if not (before.start <= from <= before.version()) {
     fails OutOfRange and identical(snapshot, old snapshot)
   } else {

@@ -82,6 +82,17 @@ pub fn Decider.resume_to(
       )
   }
 
+  // The events that it calls missing are the whole gap before those that were given, or after them.
+  claim if fails OutOfRange.missing_events(after, through) {
+    after < through
+      and ((after == from and through == history.start)
+        or (after == history.version() and through == target))
+  }
+
+  claim if fails OutOfRange.snapshot_ahead(at, wanted) {
+    at == from and wanted == target and from > target
+  }
+
   // `evolve` is called once for each event since the snapshot.
   claim Decider.evolve_once.calls.size == if succeeds { target - from } else { 0 }
 
