@@ -71,7 +71,8 @@ pub fn handling_keeps_the_snapshot_true(
 }
 
 // Two writers prepare commands from one snapshot, and race to append them. The history never gets
-// both commands' events, so the same money can't be spent twice.
+// both commands' events, so the same money can't be spent twice. Nor do both lose: unless the
+// snapshot was out of date, the first writer who has any events gets them in.
 pub fn only_one_writer_wins(
   decider: Tabled,
   edit history: History<Int>,
@@ -79,15 +80,18 @@ pub fn only_one_writer_wins(
   first: Int,
   second: Int,
 ) -> Bool {
+  claim succeeds == [first, second].all(it => decider.decide(snapshot.state, it) is :accepted(_))
   claim if succeeds { result }
 
   before = copy history.events
+  is_current = snapshot.version == history.version()
   first_commit = decider.prepare(snapshot, snapshot.version, first)
   second_commit = decider.prepare(snapshot, snapshot.version, second)
   history.append(first_commit) catch _ {}
   history.append(second_commit) catch _ {}
   added = history.events[before.size..]
-  added.is_empty() or added == first_commit.events or added == second_commit.events
+  winner = if first_commit.events.is_empty() { second_commit } else { first_commit }
+  if is_current { added == winner.events } else { added.is_empty() }
 }
 
 proof fn folds_in_parts(decider: Tabled, state: Int, events: [Int], at: Int) {
