@@ -124,6 +124,18 @@ fn first_difference<Event: Equal, Rejection: Equal>(
 fn first_event_difference<Event: Equal>(expected: [Event], actual: [Event]) -> Difference? {
   claim (result is none) == (expected == actual)
 
+  // The events agree up to the index, and differ there in the way that it says.
+  claim if result is some(difference) {
+    match difference {
+      :wrong_event(at) => at < min(expected.size, actual.size)
+        and expected[..at] == actual[..at]
+        and expected[at] != actual[at]
+      :missing_event(at) => at < expected.size and expected[..at] == actual
+      :extra_event(at) => at < actual.size and actual[..at] == expected
+      else => false
+    }
+  }
+
   for index, event in expected {
     if index == actual.size { return :missing_event(index) }
     if actual[index] != event { return :wrong_event(index) }
