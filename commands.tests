@@ -1,3 +1,6 @@
+import sim
+import tasks
+
 test "an accepted command appends all of its events" {
   var history = History<StackEvent>(), snapshot = stack.start()
   expect stack.handle(edit history, edit snapshot, 0, :push([1, 2])) == [:pushed(1), :pushed(2)]
@@ -57,6 +60,33 @@ test "of two commits that were prepared at one version, only the first is append
   }
 
   expect history.events == ['a', 'b'] and snapshot == Snapshot { version: 2, state: "^ab" }
+}
+
+const last_version = 1 << 56
+
+test "a history can reach version 2^56" {
+  var history = History<Char>.after(last_version - 1, [])
+  var snapshot = Snapshot<Text> { version: last_version - 1, state: "^" }
+  expect recorder.handle(edit history, edit snapshot, last_version - 1, "a") == ['a']
+  expect history.version() == last_version and snapshot.version == last_version
+}
+
+type Growth = handle | append | apply | load
+
+test "every way past version 2^56 panics" {
+  sim.allow_panics(1)
+  growth = each(Growth.all)
+  expect tasks.isolated(() => {
+    var history = History<Char>.after(last_version, [])
+    var snapshot = Snapshot<Text> { version: last_version, state: "^" }
+    commit = recorder.prepare(snapshot, last_version, "a")
+    match growth {
+      :handle => _ = recorder.handle(edit history, edit snapshot, last_version, "a")
+      :append => history.append(commit)
+      :apply => recorder.apply(edit snapshot, commit)
+      :load => _ = History.after(last_version, commit.events)
+    }
+  }) fails tasks.StopReport { reason: :panic, .. }
 }
 
 expect recorder.prepare(recorder.start(), 1, "a") fails Stale { expected: 1, actual: 0 }
