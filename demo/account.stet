@@ -11,6 +11,12 @@ pub data Account { balance: Int = 0, is_closed: Bool = false }
 pub const account = Decider { initial: Account {}, decide, evolve }
 
 fn decide(state: Account, request: Request) -> Decision<Event, Rejection> {
+  // No request overdraws the account or overflows it, and closing it strands no money.
+  claim if state.balance >= 0 and result is :accepted(events) {
+    balance = state.balance + events.sum(change_of)
+    0 <= balance <= Int.max_value() and if events.has(:closed) { balance == 0 }
+  }
+
   if state.is_closed { return :rejected(:already_closed) }
 
   match request {
@@ -25,9 +31,19 @@ fn decide(state: Account, request: Request) -> Decision<Event, Rejection> {
 }
 
 fn evolve(edit state: Account, event: Event) {
+  claim state.balance == old state.balance + change_of(event)
+
   match event {
     :deposited(cents) => state.balance += cents
     :withdrawn(cents) => state.balance -= cents
     :closed => state.is_closed = true
+  }
+}
+
+spec fn change_of(event: Event) -> Int {
+  match event {
+    :deposited(cents) => cents
+    :withdrawn(cents) => -cents
+    :closed => 0
   }
 }
