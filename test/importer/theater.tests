@@ -1,4 +1,4 @@
-import deciders { Either, History, Mismatch, Rejected }
+import deciders { Either, History, Mismatch, Rejected, left_events, right_events }
 
 test "a combined decider's report prints" {
   var report = ""
@@ -73,4 +73,28 @@ test "a decider whose types don't print can be run, combined and tested" {
     difference: :extra_event(0),
     ..,
   }
+}
+
+fn door_for(token: Token) -> Either<Token, Token> {
+  if token.code.starts_with("front") { :left(token) } else { :right(token) }
+}
+
+test "a decider whose types don't print can be routed, stored, replayed and split" {
+  front = Token { code: "front" }
+  back = Token { code: "back" }
+  door = Decider { initial: Token { code: "" }, decide: decide_door, evolve: evolve_door }
+  doors = combine(door, door).routed(door_for)
+  var history = History<Either<Token, Token>>(), snapshot = doors.start()
+  for token in [front, back] {
+    commit = doors.prepare(snapshot, history.version(), token)
+    history.append(commit)
+    doors.apply(edit snapshot, commit)
+  }
+
+  var replay = doors.start()
+  doors.resume_to(edit replay, history, 1)
+  expect replay.state.left == front and replay.state.right == door.initial
+  doors.resume(edit replay, History.after(1, copy history.events[1..]))
+  expect replay == snapshot
+  expect left_events(history.events) == [front] and right_events(history.events) == [back]
 }
