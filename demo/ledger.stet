@@ -42,15 +42,9 @@ pub fn submit(expected_version: Version, request: Request) -> Snapshot<Account> 
       and (saved?.version else 0) + since.size == expected_version
       and account.decide(state_after(saved, since), request) is :accepted(_))
 
-  // It only saves a snapshot of events that storage has confirmed.
-  claim before Storage.save_snapshot(newer) {
-    last Storage.latest_snapshot returned :ok(saved)
-      and last Storage.events_after returned :ok(since)
-      and last Storage.append(commit) returned answer
-      and answer is :appended | :cut_short(:appended)
-      and newer.version == expected_version + commit.events.size
-      and newer.state == account.folded(state_after(saved, since), commit.events)
-  }
+  // It only saves or returns a snapshot of events that storage has confirmed.
+  claim before Storage.save_snapshot(newer) { is_confirmed(newer) }
+  claim if succeeds { is_confirmed(result) }
 
   // The sender is told what became of the write.
   claim every Storage.append(_) returned answer {
@@ -89,6 +83,16 @@ pub fn submit(expected_version: Version, request: Request) -> Snapshot<Account> 
   // If this is lost, the next request only has more events to read.
   if snapshot.version - saved_version >= events_per_snapshot { _ = Storage.save_snapshot(snapshot) }
   snapshot
+}
+
+// Whether storage took the commit, and this is the snapshot of all that was read and then written.
+spec fn is_confirmed(snapshot: Snapshot<Account>) -> Bool {
+  last Storage.latest_snapshot returned :ok(saved)
+    and last Storage.events_after returned :ok(since)
+    and last Storage.append(commit) returned answer
+    and answer is :appended | :cut_short(:appended)
+    and snapshot.version == commit.expected_version + commit.events.size
+    and snapshot.state == account.folded(state_after(saved, since), commit.events)
 }
 
 spec fn state_after(saved: Snapshot<Account>?, since: [Event]) -> Account {
