@@ -25,6 +25,9 @@
     combined commands, events, rejections and states.
 11. Their text doesn't change, and nor do the saved forms, as JSON and as bytes.
 12. A decider whose types don't print can still be run, combined and tested.
+13. `handle` never appends an event on which `evolve` panics.
+14. The demo's ledger never says that nothing was written when something may have been, and never
+    reports a write that storage hasn't confirmed as a success.
 
 ## Other rules
 - A version that's ahead of the history is stale, just as one that's behind is.

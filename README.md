@@ -130,22 +130,51 @@ combined and tested.
 ## What's proved
 The proofs are for a decider over Ints that looks up its answers in arbitrary tables, so they don't
 depend on what it decides. Other types run the same generic code, and are tested. The proofs cover
-calls that don't panic. [proved.stet](proved.stet) has the laws that span several calls.
+calls that don't panic, unless they say more. [proved.stet](proved.stet) has the laws that span
+several calls.
 
 - `handle` appends nothing for a stale or rejected command. For an accepted one it appends exactly
   the events that `decide` gave for the latest state, and earlier events stay as they were.
+- `handle` appends a commit only once `evolve` has taken all of its events, so the history never
+  gets one on which `evolve` panics. With your own storage the write comes first, so there only
+  `decide` can prevent that.
 - Of two commands that were prepared from one snapshot, a `History` gets the events of at most one.
+  If the snapshot was up to date, that's the first one that has any.
 - Resuming a snapshot from any version equals rebuilding the whole history, and so does the snapshot
-  that `handle` leaves, for the events up to its version.
-- Resuming calls `evolve` once for each event since the snapshot. If the events don't reach the
-  snapshot, it fails and changes nothing.
+  that `handle` leaves, for the events up to its version. If the events don't reach the snapshot,
+  resuming fails and changes nothing.
+- The package's `Stale` failures give the right versions, and so does `resume_to`'s `OutOfRange`.
+- `resume`, `resume_to` and `handle` take one step for each event that they apply, however long the
+  history is and however large the state. That's by Stet's count of loop passes and copying, for a
+  lone decider whose own functions take no steps and whose commands yield one event.
 - Two combined deciders each decide as they would alone, and have the state that their own events
-  would give them alone.
-- A given-when-then test passes exactly when `handle` would give that outcome.
+  would give them alone. With `routed`, each command is decided by the owner that `route` names,
+  and the states are the same as without it.
+- A given-when-then test passes exactly when `handle` would give that outcome. If it fails, the
+  `Mismatch` holds the true scenario, state and outcome, and names the first difference.
 
-These are only tested: `routed`, three deciders combined, which difference a report names and its
-wording, printing, the saved forms, the demos, and running time. Printing and saving are also tested
-from a separate project that has added the package ([test/importer.sh](test/importer.sh)). A million
-commands on a state that grows to a million entries take under a second
-([test/large.stet](test/large.stet)). That a version stays within 2^56 is checked at run time.
-Nothing here can check that your storage's write is atomic.
+In the demos:
+
+- [The ledger](demo/ledger.stet) writes at most once for each request, at the sender's version, and
+  only what `decide` says of all that it read. It always tries to write a request that's up to date
+  and accepted, if both reads worked. It saves or returns a snapshot only after a confirmed write.
+- It reports `unreadable` exactly when a read failed, and then has sent no write. A write with no
+  answer is `unconfirmed`, and a conflict is `Stale` with the sender's version as `expected`. These
+  proofs take storage's answers at their word.
+- [The account](demo/account.stet) accepts nothing that would overdraw it, overflow it, or close it
+  with money left. That it accepts good requests is only tested.
+
+These are only tested:
+
+- Three deciders combined, and the numbers in the `OutOfRange` of `rebuild`, `resume` and `handle`.
+- Printing, the wording of reports, and the saved forms. These are tested from a separate project
+  that has added the package ([test/importer.sh](test/importer.sh)), as are types that don't print.
+- That a caller can't edit a `History`'s fields ([test/misuse.sh](test/misuse.sh)), and the example
+  at the top of this page ([test/readme.sh](test/readme.sh)).
+- The rest of the demos, including the ledger's writers who race, how often it saves a snapshot, and
+  what it reports for a request that it finds stale or rejected before writing.
+- Running time, and the cost of combined deciders. A million commands on a state that grows to a
+  million entries take under a second ([test/large.stet](test/large.stet)).
+
+That a version stays within 2^56 is checked at run time. Nothing here can check that your storage's
+write is atomic.
