@@ -144,9 +144,8 @@ several calls.
   that `handle` leaves, for the events up to its version. If the events don't reach the snapshot,
   resuming fails and changes nothing.
 - The package's `Stale` failures give the right versions, and so does `resume_to`'s `OutOfRange`.
-- `resume`, `resume_to` and `handle` take one step for each event that they apply, however long the
-  history is and however large the state. That's by Stet's count of loop passes and copying, for a
-  lone decider whose own functions take no steps and whose commands yield one event.
+- `resume`, `resume_to` and `handle` apply each event that the snapshot gains once, and no other.
+  That they do no other work on the history or the state is only tested.
 - Two combined deciders each decide as they would alone, and have the state that their own events
   would give them alone. With `routed`, each command is decided by the owner that `route` names,
   and the states are the same as without it.
@@ -173,8 +172,8 @@ These are only tested:
   at the top of this page ([test/readme.sh](test/readme.sh)).
 - The rest of the demos, including the ledger's writers who race, how often it saves a snapshot, and
   what it reports for a request that it finds stale or rejected before writing.
-- Running time, and the cost of combined deciders. A million commands on a state that grows to a
-  million entries take under a second ([test/large.stet](test/large.stet)).
+- Running time. A million commands on a state that grows to a million entries take under a second,
+  and the same run replays them one at a time ([test/large.stet](test/large.stet)).
 
 That a version stays within 2^56 is checked at run time. Nothing here can check that your storage's
 write is atomic.

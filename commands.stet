@@ -115,6 +115,9 @@ pub fn Decider.handle(
     }
   }
 
+  // `evolve` is called once for each event that the snapshot gains.
+  claim Decider.evolve_once.calls.size == snapshot.version - from
+
   // The history never gets an event on which `evolve` panics, since the snapshot takes it first.
   claim before History<Event>.append(_, written) {
     any Decider<Command, Event, State, Rejection>.apply(_, _, applied) returned _ {

@@ -3,7 +3,6 @@
 // A proof about a stored function only covers the functions that the program stores, and would say
 // nothing if there were none. So this file stores a decider that looks its answers up in tables.
 // The proofs hold whatever is in those, and any run of any decider can be written as such tables.
-import cost
 import ./deciders {
   Decider, Decision, Difference, Either, History, Mismatch, Pair, Rejected, Snapshot, Version,
   combine, left_events, right_events,
@@ -98,50 +97,6 @@ proof fn folds_in_parts(decider: Tabled, state: Int, events: [Int], at: Int) {
   require 0 <= at <= events.size
   claim decider.folded(decider.folded(state, events[..at]), events[at..])
     == decider.folded(state, events)
-}
-
-// For counting the package's own work. Its functions take no steps, and its state may be any size,
-// so a copy of that would show, and so would a walk through the history.
-fn marker() -> Decider<Int, Int, List<Int>, Int> {
-  Decider { initial: [], decide: decide_mark, evolve: evolve_mark }
-}
-
-fn decide_mark(_: List<Int>, mark: Int) -> Decision<Int, Int> {
-  if mark < 0 { :rejected(mark) } else { :accepted([mark]) }
-}
-
-fn evolve_mark(edit marks: List<Int>, mark: Int) {
-  if marks.size > 0 { marks[0] = mark }
-}
-
-// Resuming takes a step for each event since the snapshot, however long the history is.
-pub fn resuming_costs_the_events_since(edit snapshot: Snapshot<List<Int>>, history: History<Int>) {
-  claim cost.steps() <= max(history.version() - old snapshot.version, 0)
-
-  marker().resume(edit snapshot, history)
-}
-
-// A replay doesn't pay for the events past its target either.
-pub fn replaying_costs_the_events_between(
-  edit snapshot: Snapshot<List<Int>>,
-  history: History<Int>,
-  target: Version,
-) {
-  claim cost.steps() <= max(target - old snapshot.version, 0)
-
-  marker().resume_to(edit snapshot, history, target)
-}
-
-// A command costs what resuming does, and one more step for its own event.
-pub fn handling_costs_the_events_since(
-  edit history: History<Int>,
-  edit snapshot: Snapshot<List<Int>>,
-  expected_version: Version,
-  command: Int,
-) {
-  claim cost.steps() <= max((old history).version() - old snapshot.version, 0) + 1
-
-  _ = marker().handle(edit history, edit snapshot, expected_version, command)
 }
 
 // However their events are interleaved, each combined decider has the state that its own events

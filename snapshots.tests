@@ -60,5 +60,19 @@ test "events from before a snapshot aren't evolved" {
   expect snapshot.state == [1, 2]
 }
 
+test "however long a history is, only the events between a snapshot and its target are evolved" {
+  // Evolving any of these would panic.
+  version = each(1, 10, 200, 5000)
+  untouchable = List.filled(version, StackEvent.popped(9))
+  saved = Snapshot<List<u8>> { version, state: [1] }
+  var history = History.of(untouchable + [StackEvent.pushed(2)])
+  var resumed = copy saved, handled = copy saved, replayed = copy saved
+
+  stack.resume(edit resumed, history)
+  stack.resume_to(edit replayed, History.of(history.events + untouchable), version + 1)
+  expect resumed.state == [1, 2] and replayed == resumed
+  expect stack.handle(edit history, edit handled, version + 1, :pop) == [:popped(2)]
+}
+
 expect "{OutOfRange.missing_events(2, 5)}" == "the history lacks events 3 to 5"
 expect "{OutOfRange.snapshot_ahead(7, 4)}" == "the snapshot is at version 7, past 4"

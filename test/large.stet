@@ -1,5 +1,6 @@
 // Runs a million commands through a combined decider whose state grows to a million entries. If a
-// command or a resume ever copied the state or walked the history, this would take hours.
+// command, a resume or a step of a replay ever copied the state or walked the history, this would
+// take hours.
 import deciders { Decider, Decision, Either, History, combine }
 
 const command_count = 1_000_000
@@ -41,9 +42,19 @@ fn main() {
     "handled and resumed in {handled - started}, rebuilt in {Clock.monotonic() - handled}"
   )
 
+  var replay = theater.start()
+  for version in 1..=command_count {
+    theater.resume_to(edit replay, history, version)
+    if version % 1000 == 0 and Clock.monotonic() - handled > time_limit {
+      panic("a step of a replay costs more than its own event")
+    }
+  }
+
   if rebuilt.state.left.size + rebuilt.state.right.size != command_count {
     panic("seats were lost")
   }
 
-  if writer != rebuilt or follower != rebuilt { panic("a snapshot differs from the rebuilt state") }
+  if writer != rebuilt or follower != rebuilt or replay != rebuilt {
+    panic("a snapshot differs from the rebuilt state")
+  }
 }
