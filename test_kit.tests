@@ -1,3 +1,6 @@
+import sim
+import tasks
+
 test "a scenario with the right outcome passes" {
   one_plate = stack.given([:pushed(1), :pushed(2), :popped(2)])
   expect one_plate.when(:pop).then([:popped(1)]) succeeds
@@ -43,6 +46,19 @@ test "a combined decider is tested like any other" {
   given = combine(stack, recorder).given([:right('a'), :left(:pushed(1))])
   expect given.when(:left(:pop)).then([:left(:popped(1))]) succeeds
   expect given.when(:right("!")).then_rejected(:right("no shouting")) succeeds
+}
+
+// A decider with a bug: it answers whatever its command says, though its total overflows past 255.
+const careless = Decider { initial: u8(0), decide: decide_careless, evolve: evolve_careless }
+
+fn decide_careless(_: u8, answer: Decision<u8, Bool>) -> Decision<u8, Bool> { answer }
+
+fn evolve_careless(edit total: u8, amount: u8) { total += amount }
+
+test "a scenario doesn't pass if `evolve` panics on its events" {
+  sim.allow_panics(1)
+  trial = careless.given([200]).when(:accepted([55, 1]))
+  expect tasks.isolated(() => trial.then([55, 1])) fails tasks.StopReport { reason: :panic, .. }
 }
 
 fn wording(difference: Difference) -> Text { "{difference}" }
