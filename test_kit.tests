@@ -61,6 +61,45 @@ test "a scenario doesn't pass if `evolve` panics on its events" {
   expect tasks.isolated(() => trial.then([55, 1])) fails tasks.StopReport { reason: :panic, .. }
 }
 
+// What `handle` makes of a command, or none if it panics.
+fn handled(given: List<u8>, command: Decision<u8, Bool>) -> Decision<u8, Bool>? {
+  tasks.isolated(() => {
+    var history = History.of(given), snapshot = careless.start()
+    Decision<u8, Bool>.accepted(
+      careless.handle(edit history, edit snapshot, given.size, command)
+    ) catch Rejected { reason } {
+      :rejected(reason)
+    }
+  }) catch _ {
+    none
+  }
+}
+
+fn passes(given: List<u8>, command: Decision<u8, Bool>, expected: Decision<u8, Bool>) -> Bool {
+  tasks.isolated(() => {
+    trial = careless.given(given).when(command)
+    match expected {
+      :accepted(events) => trial.then(events)
+      :rejected(reason) => trial.then_rejected(reason)
+    }
+  }) catch _ {
+    return false
+  }
+
+  true
+}
+
+// The law in proved.stet says the same, but only of runs that don't panic.
+test "a scenario passes exactly when `handle` gives its outcome, wherever `evolve` may panic" (
+  given: List<u8>,
+  command: Decision<u8, Bool>,
+  other: Decision<u8, Bool>,
+) {
+  sim.allow_panics(2)
+  expected = each(command, other)
+  expect passes(given, command, expected) == (handled(given, command) == expected)
+}
+
 fn wording(difference: Difference) -> Text { "{difference}" }
 
 test wording {
