@@ -15,7 +15,8 @@
    never skipped or applied twice.
 5. Resuming costs only the events since the snapshot.
 6. Combined deciders each decide and evolve as they would alone.
-7. A given-when-then test passes exactly when the command has the outcome that the test names.
+7. A given-when-then test passes exactly when `handle` would give the outcome that the test names,
+   and so never when it would panic.
 8. Combined deciders share one history and one version, so one's events make the other's pending
    command stale.
 9. A snapshot holds only a version and a state. The caller keeps it with its own history and

@@ -101,7 +101,8 @@ version. Combine the result again for three or more, which nests the events that
 - `left_events(events)` and `right_events(events)` give each one's share of the history.
 
 ## Testing a decider
-`given(events).when(command)` is followed by `then(events)` or `then_rejected(reason)`. Any other
+`given(events).when(command)` is followed by `then(events)` or `then_rejected(reason)`. If the
+events are the expected ones, `then` applies them, so the test panics if `evolve` does. Any other
 outcome fails with a `Mismatch`, whose fields the test runner prints. If your types are printable,
 `"{mismatch}"` lays them out:
 
@@ -150,7 +151,8 @@ several calls.
   would give them alone. With `routed`, each command is decided by the owner that `route` names,
   and the states are the same as without it.
 - A given-when-then test passes exactly when `handle` would give that outcome. If it fails, the
-  `Mismatch` holds the true scenario, state and outcome, and names the first difference.
+  `Mismatch` holds the true scenario, state and outcome, and names the first difference. That
+  it doesn't pass when `handle` would panic is only tested.
 
 In the demos:
 

@@ -12,6 +12,7 @@ pub type Given<Command, Event: Owned + Copy, State: Owned + Copy, Rejection: Own
 
 // What a command did. It's for `then` or `then_rejected` to judge.
 pub type Trial<Command: Owned + Copy, Event: Owned + Copy, State: Owned + Copy, Rejection: Owned + Copy> {
+  decider: Decider<Command, Event, State, Rejection>,
   given: List<Event>,
   state: State,
   command: Command,
@@ -75,10 +76,11 @@ pub fn Given.when<Command: Owned + Copy, Event, State, Rejection>(
   var state = @decider.initial
   @decider.fold(edit state, @events)
   actual = @decider.decide(state, command)
-  Trial { given: @events, state, command, actual }
+  Trial { decider: @decider, given: @events, state, command, actual }
 }
 
-// Fails unless the command was accepted with exactly these events, in this order.
+// Fails unless the command was accepted with exactly these events, in this order. They're then
+// applied, so that the test panics if `handle` would.
 pub fn Trial.then<Command, Event: Equal, State, Rejection: Equal>(self, take events: List<Event>)
     fails Mismatch<Command, Event, State, Rejection> {
   @check(:accepted(events))
@@ -96,14 +98,21 @@ fn Trial.check<Command, Event: Equal, State, Rejection: Equal>(
   self,
   take expected: Decision<Event, Rejection>,
 ) fails Mismatch<Command, Event, State, Rejection> {
-  difference = first_difference(expected, @actual) else return
-  fail Mismatch {
-    difference,
-    expected,
-    actual: @actual,
-    command: @command,
-    state: @state,
-    given: @given,
+  if first_difference(expected, @actual) is some(difference) {
+    fail Mismatch {
+      difference,
+      expected,
+      actual: @actual,
+      command: @command,
+      state: @state,
+      given: @given,
+    }
+  }
+
+  // Nothing reads this state. `handle` would panic if `evolve` does, so the test has to as well.
+  if @actual is :accepted(events) {
+    var state = copy @state
+    @decider.fold(edit state, events)
   }
 }
 

@@ -61,6 +61,11 @@ test "a scenario doesn't pass if `evolve` panics on its events" {
   expect tasks.isolated(() => trial.then([55, 1])) fails tasks.StopReport { reason: :panic, .. }
 }
 
+test "wrong events get a report, even if `evolve` would panic on them" {
+  trial = careless.given([200]).when(:accepted([56]))
+  expect trial.then([55]) fails Mismatch { difference: :wrong_event(0), .. }
+}
+
 // What `handle` makes of a command, or none if it panics.
 fn handled(given: List<u8>, command: Decision<u8, Bool>) -> Decision<u8, Bool>? {
   tasks.isolated(() => {
