@@ -163,7 +163,8 @@ In the demos:
   answer is `unconfirmed`, and a conflict is `Stale` with the sender's version as `expected`. These
   proofs take storage's answers at their word.
 - [The account](demo/account.stet) accepts nothing that would overdraw it, overflow it, or close it
-  with money left. That it accepts good requests is only tested.
+  with money left, and nothing once it's closed. A deposit or a withdrawal moves just the amount
+  that was asked for. That it accepts good requests is only tested.
 
 These are only tested:
 

@@ -17,6 +17,19 @@ fn decide(state: Account, request: Request) -> Decision<Event, Rejection> {
     0 <= balance <= Int.max_value() and if events.has(:closed) { balance == 0 }
   }
 
+  // The balance moves by just the amount that was asked for, and only `close` closes the account.
+  claim if state.balance >= 0 and result is :accepted(events) {
+    events.has(:closed) == (request == :close)
+      and events.sum(change_of) == match request {
+        :deposit(cents) => cents
+        :withdraw(cents) => -cents
+        :close => -state.balance
+      }
+  }
+
+  // A closed account takes no requests.
+  claim if state.is_closed { result is :rejected(_) }
+
   if state.is_closed { return :rejected(:already_closed) }
 
   match request {
@@ -32,6 +45,7 @@ fn decide(state: Account, request: Request) -> Decision<Event, Rejection> {
 
 fn evolve(edit state: Account, event: Event) {
   claim state.balance == old state.balance + change_of(event)
+  claim state.is_closed == (old state.is_closed or event == :closed)
 
   match event {
     :deposited(cents) => state.balance += cents
