@@ -1,6 +1,12 @@
 # Notes
 
 ## Open questions
+- **Should a snapshot, a commit or a combined event record the `version` of the user's types?**
+  Saved by itself it doesn't, so a later `upgrade` is skipped without a warning: a $3 event that
+  becomes 300 cents for a lone decider stays 3 for a combined one. README.md says to save them inside
+  a record of the user's own, which works. The alternative is `is_saved = State.is_saved` and the like
+  on each line of formats.stet. That breaks rule 11 for users whose types already have a second
+  version, and upgrades what they've saved twice, so that 300 is read as 30000.
 - **May a log line put quotes around a value?** Rule 11 holds in a string, but `Log.line` and
   `Console.line` quote and escape the whole text of a `Snapshot`, an `Either` or a `Pair`, even one
   of plain numbers, which Stet would otherwise log bare. The only other choice is to word them as

@@ -87,10 +87,24 @@ rejection types has to catch them.
 A snapshot doesn't record where it came from. Keep it with its own history, and discard it if you
 change `evolve` or `initial`, or restore an older history.
 
+## Saving
 `Snapshot`, `Commit`, `Decision`, `Either` and `Pair` can be written as JSON, as bytes or in another
-format if your types can. If you ran `stet accept` with a copy of this package that had no
-printing.stet, Stet reports `old-bytes` for them and for your records that hold them. The bytes are
-the same, so run `stet accept` with the `:same` words that the errors give.
+format if your types can. **From the first release, save them inside a record of your own** whose
+line says `is_saved`. That includes each event of a combined decider, which is an `Either`.
+
+    data Row { event: Either<Payment, Booking> }
+    Row is Json { is_saved = true }
+
+By themselves they don't record the `version` of your types, even if those say `is_saved`. If you
+later give an event or a state an `upgrade`, old values are then read without it, and with
+`json.decode` nothing warns you.
+
+Stet reports `old-bytes` in two cases where nothing is wrong. In both, run `stet accept` with the
+`:same` words that the errors give.
+
+- You add an `upgrade` to a type inside such a record, and Stet says that some code "can see how a
+  type or a function is declared". That's this package's printing.
+- You ran `stet accept` with a copy of this package that had no printing.stet.
 
 ## Combining deciders
 `combine(left, right)` is a decider whose commands, events and rejections are `:left(…)` or

@@ -13,3 +13,22 @@ data Archive is Json, Bytes {
 }
 
 data Export is Xml { snapshot: Snapshot<Pair<Count, Text>> }
+
+// An event or a state whose unit has changed. It was saved in dollars, and is now in cents.
+data Payment { amount: Int }
+data PaymentV1 is Json, Bytes { amount: u32 }
+
+Payment is Json, Bytes {
+  is_saved = true
+  version = 2
+  fn upgrade(take old: PaymentV1) -> Payment { Payment { amount: Int(old.amount) * 100 } }
+}
+
+// The kind of record that README.md says to save.
+data Books<Amount: Owned + Copy> {
+  snapshot: Snapshot<Pair<Amount, Text>>,
+  commit: Commit<Either<Amount, Text>>,
+}
+
+Books<Amount: Json> is Json { is_saved = true }
+Books<Amount: Bytes<For>> is Bytes { is_saved = true }

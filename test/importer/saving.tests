@@ -28,3 +28,35 @@ test "a format that the package doesn't name writes the fields too" {
   expect xml.encode(Export { snapshot }, "export")
     .contains("<version>1</version><state><left><n>1</n></left><right>a</right></state>")
 }
+
+fn books_of<Amount: Owned + Copy>(amount: Amount) -> Books<Amount> {
+  Books {
+    snapshot: Snapshot { version: 1, state: Pair { left: amount, right: "a" } },
+    commit: Commit { expected_version: 1, events: [:left(amount)] },
+  }
+}
+
+test "inside a user's saved record, old events and states are upgraded, and new ones aren't" {
+  before = books_of(PaymentV1 { amount: 3 })
+  now = books_of(Payment { amount: 300 })
+  for saved in [json.encode(before), json.encode(now)] {
+    expect json.decode<Books<Payment>>(saved) == now
+  }
+
+  for saved in [bytes.encode(before), bytes.encode(now)] {
+    expect bytes.try_decode<Books<Payment>>(saved) == now
+  }
+}
+
+// If these began to record versions, what callers have saved without one would be upgraded twice.
+// NOTES.md asks the owner whether they should.
+test "saved by themselves, the package's types record no versions" {
+  payment = Payment { amount: 300 }
+  expect json.encode(Snapshot { version: 1, state: payment })
+    == `{"version":1,"state":{"amount":300}}`
+  expect json.encode(Commit<Payment> { expected_version: 1, events: [payment] })
+    == `{"expected_version":1,"events":[{"amount":300}]}`
+  expect json.encode(Decision<Payment, Text>.accepted([payment])) == `{"accepted":[{"amount":300}]}`
+  expect json.encode(Either<Payment, Text>.left(payment)) == `{"left":{"amount":300}}`
+  expect json.encode(Pair { left: payment, right: 1 }) == `{"left":{"amount":300},"right":1}`
+}
