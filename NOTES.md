@@ -3,10 +3,19 @@
 ## Open questions
 - **Should a snapshot, a commit or a combined event record the `version` of the user's types?**
   Saved by itself it doesn't, so a later `upgrade` is skipped without a warning: a $3 event that
-  becomes 300 cents for a lone decider stays 3 for a combined one. README.md says to save them inside
-  a record of the user's own, which works. The alternative is `is_saved = State.is_saved` and the like
-  on each line of formats.stet. That breaks rule 11 for users whose types already have a second
-  version, and upgrades what they've saved twice, so that 300 is read as 30000.
+  becomes 300 cents for a lone decider stays 3 for a combined one. README.md says to save them
+  inside a record of the user's own, which works. The alternative is `is_saved = State.is_saved` and
+  the like on each line of formats.stet. That breaks rule 11 for users whose types already have a
+  second version, and upgrades what they've saved twice, so that 300 is read as 30000.
+- **Should a caller with its own storage apply a commit before writing it?** README.md has it write
+  first, so an event on which `evolve` panics is stored, and that history can't be rebuilt until
+  `evolve` is mended. Applying first would stop that, but the caller would have to copy its state,
+  or discard its snapshot whenever a write fails. One who forgot would get wrong states and no
+  warning.
+- **Should the demo's ledger recognize a request that it has already written?** One that's sent
+  again after `unconfirmed` gets the same `Stale` whether its own write or another's got there. A
+  sender who then tries at the new version deposits twice. An id in each request and event would
+  stop that.
 - **May a log line put quotes around a value?** Rule 11 holds in a string, but `Log.line` and
   `Console.line` quote and escape the whole text of a `Snapshot`, an `Either` or a `Pair`, even one
   of plain numbers, which Stet would otherwise log bare. The only other choice is to word them as
@@ -38,7 +47,8 @@
 
 ## Other rules
 - A version that's ahead of the history is stale, just as one that's behind is.
-- The version is checked first, so a stale command is never reported as rejected.
+- The version is checked first, so a stale command is never reported as rejected. `handle` checks it
+  against the history, and `prepare` against the snapshot.
 - A command may be accepted with no events. The version then stays as it was.
 - `handle` brings an old snapshot up to date even if it then rejects the command. A stale command
   leaves the snapshot alone.

@@ -84,6 +84,11 @@ rejection types has to catch them.
    `commit.events`. The package can't do this for you. `History.append` is the model to follow.
 4. If that worked, `apply` the commit. Save the snapshot as often as you like.
 
+Only the write is checked against storage. `prepare` sees just the snapshot, so if that's behind, a
+`Stale` or a `Rejected` is about the snapshot's version. If a write gets no answer, send it again
+with the same version. If that's stale, the first one may have got there, so read the new events
+before you try at a later version.
+
 A snapshot doesn't record where it came from. Keep it with its own history, and discard it if you
 change `evolve` or `initial`, or restore an older history.
 

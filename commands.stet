@@ -24,7 +24,8 @@ Rejected<Rejection: Shown> is Shown {
 }
 
 // Checks a command's version, decides it, and returns what to write. It changes nothing.
-// The snapshot should be up to date, since storage will refuse the commit if it wasn't.
+// The snapshot should be up to date. If it isn't, storage will refuse the commit, but nothing shows
+// that a failure came from an old state.
 pub fn Decider.prepare(
   self,
   snapshot: Snapshot<State>,

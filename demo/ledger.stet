@@ -18,6 +18,7 @@ pub type StorageError =
   // Nothing was written.
   | unreadable
   // The events may have been written. Sending the request again with the same version is safe.
+  // If that's stale, this write may be why, so sending it at a later version could repeat it.
   | unconfirmed
 
 // Handles a request from someone who last saw `expected_version`, and returns the new snapshot.
