@@ -32,3 +32,11 @@ data Books<Amount: Owned + Copy> {
 
 Books<Amount: Json> is Json { is_saved = true }
 Books<Amount: Bytes<For>> is Bytes { is_saved = true }
+
+data Row { event: Either<Payment, Text> }
+Row is Json, Bytes { is_saved = true }
+
+// A type that's only sent. Stet writes no versions anywhere inside it.
+type Message<Body> = distinct Body
+Message<Body: Json> is Json
+Message<Body: Bytes<For>> is Bytes

@@ -60,3 +60,31 @@ test "saved by themselves, the package's types record no versions" {
   expect json.encode(Either<Payment, Text>.left(payment)) == `{"left":{"amount":300}}`
   expect json.encode(Pair { left: payment, right: 1 }) == `{"left":{"amount":300},"right":1}`
 }
+
+fn forms_of<T: Json + Bytes<bytes.Anywhere>>(value: T) -> Text {
+  "{json.encode(value)} {codec.hex(bytes.encode(value))}"
+}
+
+test "the exact JSON and bytes of first-version values, saved by themselves" {
+  payment = PaymentV1 { amount: 3 }
+  expect forms_of(Snapshot { version: 1, state: payment })
+    == `{"version":1,"state":{"amount":3}} 82c74ae6e881cc390301`
+  expect forms_of(Commit<PaymentV1> { expected_version: 1, events: [payment, payment] })
+    == `{"expected_version":1,"events":[{"amount":3},{"amount":3}]} 825cf118fda201cc39030301`
+  expect forms_of(Decision<PaymentV1, Text>.accepted([payment]))
+    == `{"accepted":[{"amount":3}]} c1802aa101cc3903`
+  expect forms_of(Either<PaymentV1, Text>.left(payment)) == `{"left":{"amount":3}} c13afe81cc3903`
+  expect forms_of(Pair { left: payment, right: 1 })
+    == `{"left":{"amount":3},"right":1} 8206553afe0181cc3903`
+}
+
+test "a user's own type says whether the versions inside it are written" {
+  event = Either<Payment, Text>.left(Payment { amount: 300 })
+  saved = `{"event":{"left":{"stet_version":2,"amount":300}}}`
+  expect forms_of(Row { event }) == "{saved} 81af2ec13afe820000cc3902192c01"
+  expect json.decode<Row>(saved).event == event
+
+  sent = `{"left":{"amount":300}}`
+  expect forms_of(Message(event)) == "{sent} c13afe81cc39192c01"
+  expect json.decode<Message<Either<Payment, Text>>>(sent).value == event
+}
