@@ -88,3 +88,76 @@ test "a user's own type says whether the versions inside it are written" {
   expect forms_of(Message(event)) == "{sent} c13afe81cc39192c01"
   expect json.decode<Message<Either<Payment, Text>>>(sent).value == event
 }
+
+const old_payment = PaymentV1 { amount: 3 }
+const new_payment = Payment { amount: 300 }
+
+// What was saved before an upgrade, and what's saved after it, both have to read as `now`.
+fn expect_upgrade<Old: Json + Bytes<bytes.Anywhere>, New: Json + Bytes<bytes.Anywhere> + Equal + Owned>(
+  before: Old,
+  now: New,
+) {
+  expect json.try_decode<New>(json.encode(before)) == now
+  expect json.try_decode<New>(json.encode(now)) == now
+  expect bytes.try_decode<New>(bytes.encode(before)) == now
+  expect bytes.try_decode<New>(bytes.encode(now)) == now
+}
+
+test "a payment is upgraded in a combined event" {
+  expect_upgrade(Either<PaymentV1, Text>.left(old_payment), Either<Payment, Text>.left(new_payment))
+}
+
+test "a payment is upgraded in an event of three combined deciders" {
+  expect_upgrade(
+    Either<Either<Text, PaymentV1>, Int>.left(:right(old_payment)),
+    Either<Either<Text, Payment>, Int>.left(:right(new_payment)),
+  )
+}
+
+test "a payment is upgraded in a snapshot of a combined state" {
+  expect_upgrade(
+    Snapshot { version: 2, state: Pair { left: 5, right: old_payment } },
+    Snapshot { version: 2, state: Pair { left: 5, right: new_payment } },
+  )
+}
+
+test "a payment is upgraded in a snapshot of a map or a list" {
+  expect_upgrade(
+    Snapshot<Map<Text, PaymentV1>> { version: 1, state: Map.of_pairs([("k", old_payment)]) },
+    Snapshot<Map<Text, Payment>> { version: 1, state: Map.of_pairs([("k", new_payment)]) },
+  )
+  expect_upgrade(
+    Snapshot<List<PaymentV1>> { version: 1, state: [old_payment] },
+    Snapshot<List<Payment>> { version: 1, state: [new_payment] },
+  )
+}
+
+test "a payment is upgraded in a commit" {
+  expect_upgrade(
+    Commit<Either<PaymentV1, Text>> {
+      expected_version: 4,
+      events: [:left(old_payment), :right("b")],
+    },
+    Commit<Either<Payment, Text>> {
+      expected_version: 4,
+      events: [:left(new_payment), :right("b")],
+    },
+  )
+}
+
+test "a payment is upgraded in a decision" {
+  expect_upgrade(
+    Decision<PaymentV1, Text>.accepted([old_payment]),
+    Decision<Payment, Text>.accepted([new_payment]),
+  )
+  expect_upgrade(
+    Decision<Text, PaymentV1>.rejected(old_payment),
+    Decision<Text, Payment>.rejected(new_payment),
+  )
+}
+
+test "a value with no recorded version is a first-version value, as it is by itself" {
+  expect json.decode<Payment>(`{"amount":300}`) == Payment { amount: 30000 }
+  expect json.decode<Either<Payment, Text>>(`{"left":{"amount":300}}`)
+    == :left(Payment { amount: 30000 })
+}
