@@ -40,3 +40,14 @@ Row is Json, Bytes { is_saved = true }
 type Message<Body> = distinct Body
 Message<Body: Json> is Json
 Message<Body: Bytes<For>> is Bytes
+
+// A third version. Its line doesn't say `is_saved`, so it's up to whatever holds it.
+data Receipt { cents: Int }
+
+Receipt is Json, Bytes {
+  version = 3
+  fn upgrade(take old: Payment) -> Receipt { Receipt { cents: old.amount } }
+}
+
+// A user's variant that holds payments, and has no line for any format.
+type Entry<Amount> = paid(Amount) | voided

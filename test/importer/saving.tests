@@ -161,3 +161,75 @@ test "a value with no recorded version is a first-version value, as it is by its
   expect json.decode<Either<Payment, Text>>(`{"left":{"amount":300}}`)
     == :left(Payment { amount: 30000 })
 }
+
+// Tries every place that the package's types have for a user's value. Each type gets a turn on the
+// outside, since that's the one that says whether versions are written.
+fn expect_upgrade_everywhere<Old: Json + Bytes<bytes.Anywhere> + Owned + Copy, New: Json + Bytes<bytes.Anywhere> + Equal + Owned + Copy>(
+  before: Old,
+  now: New,
+) {
+  expect_upgrade(Snapshot { version: 1, state: before }, Snapshot { version: 1, state: now })
+  expect_upgrade(
+    Commit<Old> { expected_version: 1, events: [before, before] },
+    Commit<New> { expected_version: 1, events: [now, now] },
+  )
+  expect_upgrade(Decision<Old, Text>.accepted([before]), Decision<New, Text>.accepted([now]))
+  expect_upgrade(Decision<Text, Old>.rejected(before), Decision<Text, New>.rejected(now))
+  expect_upgrade(Either<Old, Text>.left(before), Either<New, Text>.left(now))
+  expect_upgrade(Either<Text, Old>.right(before), Either<Text, New>.right(now))
+  expect_upgrade(Pair { left: before, right: 1 }, Pair { left: now, right: 1 })
+  expect_upgrade(Pair { left: 1, right: before }, Pair { left: 1, right: now })
+}
+
+fn in_dollars(dollars: u32) -> PaymentV1 { PaymentV1 { amount: dollars } }
+fn in_cents(dollars: u32) -> Payment { Payment { amount: Int(dollars) * 100 } }
+
+test "any payment means the same by itself and inside the package's types" (dollars: u32) {
+  expect_upgrade(in_dollars(dollars), in_cents(dollars))
+  expect_upgrade_everywhere(in_dollars(dollars), in_cents(dollars))
+}
+
+test "any list of payments means the same by itself and inside them" (amounts: List<u32>) {
+  expect_upgrade(amounts.map(in_dollars), amounts.map(in_cents))
+  expect_upgrade_everywhere(amounts.map(in_dollars), amounts.map(in_cents))
+}
+
+test "any map of optional payments means the same by itself and inside them" (
+  amounts: Map<Text, u32?>,
+) {
+  var before = Map<Text, PaymentV1?>(), now = Map<Text, Payment?>()
+  for key, dollars in amounts {
+    before[key] = dollars.map(in_dollars)
+    now[key] = dollars.map(in_cents)
+  }
+
+  expect_upgrade(before, now)
+  expect_upgrade_everywhere(before, now)
+}
+
+type Deep<Amount> = Either<Text, Either<List<Pair<Int, Amount?>>, Entry<Amount>>>
+
+fn deep_of<Amount: Owned + Copy>(shape: Deep<u32>, amount_of: fn(u32) -> Amount) -> Deep<Amount> {
+  match shape {
+    :left(text) => :left(text)
+    :right(:left(pairs)) =>
+      :right(:left(pairs.map(pair => Pair { left: pair.left, right: pair.right.map(amount_of) })))
+    :right(:right(:paid(dollars))) => :right(:right(:paid(amount_of(dollars))))
+    :right(:right(:voided)) => :right(:right(:voided))
+  }
+}
+
+test "payments are upgraded at any depth of combining" (shape: Deep<u32>) {
+  expect_upgrade_everywhere(deep_of(shape, in_dollars), deep_of(shape, in_cents))
+}
+
+test "a value gets just the upgrades that came after it was saved" (dollars: u32) {
+  now = Receipt { cents: Int(dollars) * 100 }
+  expect_upgrade_everywhere(in_dollars(dollars), now)
+  expect_upgrade_everywhere(in_cents(dollars), now)
+}
+
+test "first-version values are written as they would be with no versions" (shape: Deep<u32>) {
+  event = deep_of(shape, in_dollars)
+  expect forms_of(event) == forms_of(Message(event))
+}
