@@ -1,12 +1,6 @@
 # Notes
 
 ## Open questions
-- **Should a snapshot, a commit or a combined event record the `version` of the user's types?**
-  Saved by itself it doesn't, so a later `upgrade` is skipped without a warning: a $3 event that
-  becomes 300 cents for a lone decider stays 3 for a combined one. README.md says to save them
-  inside a record of the user's own, which works. The alternative is `is_saved = State.is_saved` and
-  the like on each line of formats.stet. That breaks rule 11 for users whose types already have a
-  second version, and upgrades what they've saved twice, so that 300 is read as 30000.
 - **Should a caller with its own storage apply a commit before writing it?** README.md has it write
   first, so an event on which `evolve` panics is stored, and that history can't be rebuilt until
   `evolve` is mended. Applying first would stop that, but the caller would have to copy its state,
@@ -39,11 +33,16 @@
 10. If a user's types print, then so do these in the user's own project, for deciders alone or
     combined to any depth: a command's failure, a test report, a snapshot, a commit, a decision, and
     combined commands, events, rejections and states.
-11. Their text doesn't change, and nor do the saved forms, as JSON and as bytes.
+11. Their text in an ordinary string doesn't change, and nor do the saved forms, as JSON and as
+    bytes. A snapshot, a commit, a decision, a combined value or a combined state that's saved by
+    itself records the version of each value in it that's past its first, and of no other.
 12. A decider whose types don't print can still be run, combined and tested.
 13. `handle` never appends an event on which `evolve` panics.
 14. The demo's ledger never says that nothing was written when something may have been, and never
     reports a write that storage hasn't confirmed as a success.
+15. A saved value means the same after an upgrade, whether it was saved by itself or inside those
+    five types, at any depth. No upgrade is skipped or run twice on what this copy saves.
+16. A value in them with no recorded version is a first-version value, as it is by itself.
 
 ## Other rules
 - A version that's ahead of the history is stale, just as one that's behind is.

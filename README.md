@@ -94,21 +94,24 @@ change `evolve` or `initial`, or restore an older history.
 
 ## Saving
 `Snapshot`, `Commit`, `Decision`, `Either` and `Pair` can be written as JSON, as bytes or in another
-format if your types can. **From the first release, save them inside a record of your own** whose
-line says `is_saved`. That includes each event of a combined decider, which is an `Either`.
+format if your types can. Saved by themselves as JSON or bytes, they record the `version` of each of
+your values that's past its first. So if you give an event or a state an `upgrade`, old values get
+it and new ones don't, at any depth of combining, and inside lists, maps and optionals.
 
-    data Row { event: Either<Payment, Booking> }
-    Row is Json { is_saved = true }
+    {"left":{"amount":3}}                       a first-version payment, in dollars
+    {"left":{"stet_version":2,"amount":300}}    the same payment at version 2, in cents
 
-By themselves they don't record the `version` of your types, even if those say `is_saved`. If you
-later give an event or a state an `upgrade`, old values are then read without it, and with
-`json.decode` nothing warns you.
+These five count as saved types whatever they hold, so **run `stet accept` before a release** of a
+program that reads one by itself, and commit saved/. Stet then checks changes to your types in them.
+
+Inside a type of your own, it's that type's line that counts. Say `is_saved = true` there, or no
+versions are recorded and no upgrade runs.
 
 Stet reports `old-bytes` in two cases where nothing is wrong. In both, run `stet accept` with the
 `:same` words that the errors give.
 
-- You add an `upgrade` to a type inside such a record, and Stet says that some code "can see how a
-  type or a function is declared". That's this package's printing.
+- You add an `upgrade` to a type inside one of these five, and Stet says that some code "can see how
+  a type or a function is declared". That's this package's printing.
 - You ran `stet accept` with a copy of this package that had no printing.stet.
 
 ## Combining deciders
@@ -188,8 +191,9 @@ In the demos:
 These are only tested:
 
 - Three deciders combined, and the numbers in the `OutOfRange` of `rebuild`, `resume` and `handle`.
-- Printing, the wording of reports, and the saved forms. These are tested from a separate project
-  that has added the package ([test/importer.sh](test/importer.sh)), as are types that don't print.
+- Printing, the wording of reports, the saved forms, and upgrades inside them. These are tested from
+  a separate project that has added the package ([test/importer.sh](test/importer.sh)), as are types
+  that don't print.
 - That a caller can't edit a `History`'s fields ([test/misuse.sh](test/misuse.sh)), and the example
   at the top of this page ([test/readme.sh](test/readme.sh)).
 - The rest of the demos, including the ledger's writers who race, how often it saves a snapshot, and

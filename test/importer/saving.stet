@@ -24,7 +24,7 @@ Payment is Json, Bytes {
   fn upgrade(take old: PaymentV1) -> Payment { Payment { amount: Int(old.amount) * 100 } }
 }
 
-// The kind of record that README.md says to save.
+// Saved records of the user's own.
 data Books<Amount: Owned + Copy> {
   snapshot: Snapshot<Pair<Amount, Text>>,
   commit: Commit<Either<Amount, Text>>,

@@ -48,19 +48,6 @@ test "inside a user's saved record, old events and states are upgraded, and new 
   }
 }
 
-// If these began to record versions, what callers have saved without one would be upgraded twice.
-// NOTES.md asks the owner whether they should.
-test "saved by themselves, the package's types record no versions" {
-  payment = Payment { amount: 300 }
-  expect json.encode(Snapshot { version: 1, state: payment })
-    == `{"version":1,"state":{"amount":300}}`
-  expect json.encode(Commit<Payment> { expected_version: 1, events: [payment] })
-    == `{"expected_version":1,"events":[{"amount":300}]}`
-  expect json.encode(Decision<Payment, Text>.accepted([payment])) == `{"accepted":[{"amount":300}]}`
-  expect json.encode(Either<Payment, Text>.left(payment)) == `{"left":{"amount":300}}`
-  expect json.encode(Pair { left: payment, right: 1 }) == `{"left":{"amount":300},"right":1}`
-}
-
 fn forms_of<T: Json + Bytes<bytes.Anywhere>>(value: T) -> Text {
   "{json.encode(value)} {codec.hex(bytes.encode(value))}"
 }
@@ -76,6 +63,21 @@ test "the exact JSON and bytes of first-version values, saved by themselves" {
   expect forms_of(Either<PaymentV1, Text>.left(payment)) == `{"left":{"amount":3}} c13afe81cc3903`
   expect forms_of(Pair { left: payment, right: 1 })
     == `{"left":{"amount":3},"right":1} 8206553afe0181cc3903`
+}
+
+test "the exact JSON and bytes of later versions, saved by themselves" {
+  payment = Payment { amount: 300 }
+  expect forms_of(Snapshot { version: 1, state: payment })
+    == `{"version":1,"state":{"stet_version":2,"amount":300}} 82c74ae6e8820000cc3902192c0101`
+  expect forms_of(Commit<Payment> { expected_version: 1, events: [payment] })
+    == `{"expected_version":1,"events":[{"stet_version":2,"amount":300}]}`
+      + " 825cf118fda1020000cc3902192c0101"
+  expect forms_of(Decision<Payment, Text>.accepted([payment]))
+    == `{"accepted":[{"stet_version":2,"amount":300}]} c1802aa1020000cc3902192c01`
+  expect forms_of(Either<Payment, Text>.left(payment))
+    == `{"left":{"stet_version":2,"amount":300}} c13afe820000cc3902192c01`
+  expect forms_of(Pair { left: payment, right: 1 })
+    == `{"left":{"stet_version":2,"amount":300},"right":1} 8206553afe01820000cc3902192c01`
 }
 
 test "a user's own type says whether the versions inside it are written" {
