@@ -114,6 +114,34 @@ Stet reports `old-bytes` in two cases where nothing is wrong. In both, run `stet
   a type or a function is declared". That's this package's printing.
 - You ran `stet accept` with a copy of this package that had no printing.stet.
 
+### If you saved with an earlier copy
+**A value with no recorded version is read as a first-version value,** as it is by itself. Earlier
+copies of this package recorded no versions in these five, so 300 cents that one saved at version 2
+would be upgraded again, and read as 30000. Nothing can tell such data from first-version data.
+First-version values need nothing done, and nor does anything inside a saved record of your own.
+
+If you have such data, do this **before you take this copy:**
+
+1. Stop whatever writes it, and back it up. Only you can tell which values were written after a type
+   got its second version, as from the date of that release.
+2. In a one-off program that has the earlier copy, read each of those as the types that it was
+   written with. Save it again as `Versioned(value)`, which writes just what this copy would. Leave
+   the first-version ones alone.
+
+       type Versioned = distinct Either<Payment, Text>
+       Versioned is Json, Bytes { is_saved = true }
+
+3. Discard your snapshots and rebuild them later, if they may have been folded from old events that
+   were read without their upgrade.
+4. Take this copy, for every program that reads or writes the data. If Stet reports `old-bytes`
+   because a type "is now read with its version", run `stet accept` with the `:lost` words that the
+   errors give. That deletes none of your data. Stet only reports this for types that are already in
+   saved/, so don't count on being warned.
+
+The same rule holds for one of the five that you send by itself, as in a request, and for a list, a
+map, a tuple or a stand-in that has one. To go on sending it with no versions, wrap it in a
+`distinct` type whose line doesn't say `is_saved`.
+
 ## Combining deciders
 `combine(left, right)` is a decider whose commands, events and rejections are `:left(…)` or
 `:right(…)`, and whose state is `Pair { left, right }`. The two share one history, and so one
@@ -194,6 +222,7 @@ These are only tested:
 - Printing, the wording of reports, the saved forms, and upgrades inside them. These are tested from
   a separate project that has added the package ([test/importer.sh](test/importer.sh)), as are types
   that don't print.
+- The steps for rewriting what an earlier copy saved ([test/earlier_copy.sh](test/earlier_copy.sh)).
 - That a caller can't edit a `History`'s fields ([test/misuse.sh](test/misuse.sh)), and the example
   at the top of this page ([test/readme.sh](test/readme.sh)).
 - The rest of the demos, including the ledger's writers who race, how often it saves a snapshot, and
