@@ -1,19 +1,7 @@
 # Notes
 
 ## Open questions
-- **Should a caller with its own storage apply a commit before writing it?** README.md has it write
-  first, so an event on which `evolve` panics is stored, and that history can't be rebuilt until
-  `evolve` is mended. Applying first would stop that, but the caller would have to copy its state,
-  or discard its snapshot whenever a write fails. One who forgot would get wrong states and no
-  warning.
-- **Should the demo's ledger recognize a request that it has already written?** One that's sent
-  again after `unconfirmed` gets the same `Stale` whether its own write or another's got there. A
-  sender who then tries at the new version deposits twice. An id in each request and event would
-  stop that.
-- **May a log line put quotes around a value?** Rule 11 holds in a string, but `Log.line` and
-  `Console.line` quote and escape the whole text of a `Snapshot`, an `Either` or a `Pair`, even one
-  of plain numbers, which Stet would otherwise log bare. The only other choice is to word them as
-  log lines, which would change their quotes and escapes in strings, and cut long ones short.
+None.
 
 ## Rules that must always hold
 1. A command that's rejected, or that carries a stale version, appends nothing.
@@ -36,6 +24,7 @@
 11. Their text in an ordinary string doesn't change, and nor do the saved forms, as JSON and as
     bytes. A snapshot, a commit, a decision, a combined value or a combined state that's saved by
     itself records the version of each value in it that's past its first, and of no other.
+    Inside a user's own type, that type alone says whether versions are recorded.
 12. A decider whose types don't print can still be run, combined and tested.
 13. `handle` never appends an event on which `evolve` panics.
 14. The demo's ledger never says that nothing was written when something may have been, and never
