@@ -12,26 +12,37 @@ None.
    never skipped or applied twice.
 5. Resuming costs only the events since the snapshot.
 6. Combined deciders each decide and evolve as they would alone.
-7. A given-when-then test passes exactly when `handle` would give the outcome that the test names,
-   and so never when it would panic.
+7. A given-when-then test passes exactly when `handle`, or `handle_batch` for a batch, would give
+   the outcome that the test names, and so never when it would panic.
 8. Combined deciders share one history and one version, so one's events make the other's pending
    command stale.
 9. A snapshot holds only a version and a state. The caller keeps it with its own history and
    functions.
 10. If a user's types print, then so do these in the user's own project, for deciders alone or
     combined to any depth: a command's failure, a test report, a snapshot, a commit, a decision, and
-    combined commands, events, rejections and states.
+    combined commands, events, rejections and states. So do a batch's steps, commit and failures.
 11. Their text in an ordinary string doesn't change, and nor do the saved forms, as JSON and as
-    bytes. A snapshot, a commit, a decision, a combined value or a combined state that's saved by
-    itself records the version of each value in it that's past its first, and of no other.
+    bytes. A snapshot, a commit (of a command or a batch), a decision, a combined value or a combined
+    state that's saved by itself records the version of each value in it that's past its first, and
+    of no other.
     Inside a user's own type, that type alone says whether versions are recorded.
 12. A decider whose types don't print can still be run, combined and tested.
-13. `handle` never appends an event on which `evolve` panics.
-14. The demo's ledger never says that nothing was written when something may have been, and never
-    reports a write that storage hasn't confirmed as a success.
+13. `handle` and `handle_batch` never append an event on which `evolve` panics.
+14. The demo's ledger and bank never say that nothing was written when something may have been, and
+    never report a write that storage hasn't confirmed as a success.
 15. A saved value means the same after an upgrade, whether it was saved by itself or inside those
-    five types, at any depth. No upgrade is skipped or run twice on what this copy saves.
+    types, at any depth. No upgrade is skipped or run twice on what this copy saves.
 16. A value in them with no recorded version is a first-version value, as it is by itself.
+17. A batch lands on all of its keys or on none, even when writers race. After a failure no history
+    has changed, and no snapshot holds any of the batch's events.
+18. Each key ends up just as if its own accepted commands had been handled alone, in order.
+19. A batch is never made stale by a key that it doesn't name.
+20. Every step's version is checked before any is decided, and again at the write, even for a step
+    with no events. A failure names the first step at fault and its key.
+21. A batch's commit lists each key once, in order of first mention. Writing it, or applying it to
+    snapshots, does all or nothing, and refuses one that lists a key twice.
+22. A batch costs only the keys that it names and their events since their snapshots. It copies a
+    used key's state only if it names that key again.
 
 ## Other rules
 - A version that's ahead of the history is stale, just as one that's behind is.
@@ -42,3 +53,11 @@ None.
   leaves the snapshot alone.
 - A history doesn't record where each command's events end, so `resume_to` can stop among them.
 - A version past 2^56 panics before anything changes. No real history gets there.
+- `handle_batch` checks every version, then catches up every snapshot that it names, and then
+  decides. So events that don't reach a snapshot are reported ahead of an earlier step's rejection.
+  Snapshots that were caught up stay so if it then fails. A stale batch leaves them all alone.
+- A commit that lists a key twice is refused for that, even if it's stale too.
+- A key has events if its version is past 0, even if none of them were loaded. Reading an unused
+  key, or naming it in a batch that gives it no events, stores nothing for it.
+- A test of a batch fails if the batch is stale for the given events, or if it expects events for
+  more or fewer steps than the batch has.
