@@ -33,3 +33,14 @@ fn decide_recorder(_: Text, word: Text) -> Decision<Char, Text> {
 }
 
 fn evolve_recorder(edit seen: Text, letter: Char) { seen.push_char(letter) }
+
+fn letters_after(version: Version, word: Str) -> History<Char> {
+  History.after(version, word.char_list())
+}
+
+// Histories in which each key has had the letters of its word.
+fn words(pairs: List<(Int, Text)>) -> Histories<Int, Char> {
+  var histories = Histories<Int, Char>()
+  for (key, word) in pairs { histories.put(key, History.of(word.char_list())) }
+  histories
+}

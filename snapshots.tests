@@ -1,7 +1,3 @@
-fn letters_after(version: Version, word: Str) -> History<Char> {
-  History.after(version, word.char_list())
-}
-
 test "an empty history rebuilds to the initial state" {
   expect recorder.rebuild(History.new()) == Snapshot { version: 0, state: "^" }
   expect recorder.start() == Snapshot { version: 0, state: "^" }
