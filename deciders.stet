@@ -4,7 +4,7 @@
 
 pub module
 
-part history, snapshots, commands, keys, composition, test_kit, formats, printing
+part history, snapshots, commands, keys, batch_commits, composition, test_kit, formats, printing
 
 // What `decide` answers. A command that's accepted may have any number of events, even none.
 pub type Decision<Event, Rejection> = accepted(List<Event>) | rejected(Rejection)

@@ -44,3 +44,21 @@ fn words(pairs: List<(Int, Text)>) -> Histories<Int, Char> {
   for (key, word) in pairs { histories.put(key, History.of(word.char_list())) }
   histories
 }
+
+// A commit in which each entry is a key, its expected version and the letters to append.
+fn commit_of(entries: List<(Int, Version, Text)>) -> BatchCommit<Int, Char> {
+  BatchCommit {
+    entries: entries.map(((key, expected_version, word)) => KeyCommit {
+      key,
+      expected_version,
+      events: word.char_list(),
+    }),
+  }
+}
+
+// Up-to-date snapshots of all the keys that have events.
+fn snapshots_of(histories: Histories<Int, Char>) -> Snapshots<Int, Text> {
+  var snapshots = Snapshots<Int, Text>()
+  for key in histories.keys() { snapshots[key] = recorder.rebuild(histories.get(key)) }
+  snapshots
+}
