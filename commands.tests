@@ -98,9 +98,9 @@ type Plates = List<u8> where it.size <= 3
 type Skew = Int where 0 <= it <= 3
 
 // `snapshot` picks one of the snapshots that have been taken so far.
-data Step { plates: Plates?, skew: Skew, snapshot: u8 }
+data Turn { plates: Plates?, skew: Skew, snapshot: u8 }
 
-test "commands agree with a plain stack, from whichever snapshot" (steps: List<Step>) {
+test "commands agree with a plain stack, from whichever snapshot" (steps: List<Turn>) {
   var history = History<StackEvent>(), snapshots = [stack.start()].list()
   var plates = List<u8>(), log = List<StackEvent>()
   for step in steps {

@@ -4,7 +4,16 @@
 
 pub module
 
-part history, snapshots, commands, keys, batch_commits, composition, test_kit, formats, printing
+part history
+part snapshots
+part commands
+part keys
+part batch_commits
+part batches
+part composition
+part test_kit
+part formats
+part printing
 
 // What `decide` answers. A command that's accepted may have any number of events, even none.
 pub type Decision<Event, Rejection> = accepted(List<Event>) | rejected(Rejection)
