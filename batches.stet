@@ -39,6 +39,13 @@ RejectedStep<K: Shown, Rejection: Shown> is Shown {
   fn text(self) -> Text { "{step_text(@step, @key)}: {Rejected { reason: @reason }}" }
 }
 
+// The events on hand can't bring the snapshot of a step's key up to date.
+pub data OutOfRangeStep<K: Owned + Copy> { step: Size, key: K, problem: OutOfRange }
+
+OutOfRangeStep<K: Shown> is Shown {
+  fn text(self) -> Text { "{step_text(@step, @key)}: {@problem}" }
+}
+
 fn step_text<K: Shown>(step: Size, key: K) -> Text { "step {step}, key {part_text(key)}" }
 
 // Checks every step's version, decides the steps in order, and returns what to write. It changes
@@ -84,6 +91,30 @@ pub fn Decider.prepare_batch<Command, Event, State, Rejection, K: Key + Owned + 
 // A copy of a key's state, with the first few of the batch's events for it applied. It's only made
 // when a key comes up again after getting events, and then serves all of that key's later steps.
 type Draft<State: Owned + Copy> { state: State, applied: Size = 0 }
+
+// Decides a batch, appends its events to the histories and the snapshots, and returns each step's.
+// Its keys' snapshots are brought up to date first, and stay so if it's then rejected.
+pub fn Decider.handle_batch<Command, Event, State, Rejection, K: Key + Owned + Copy>(
+  self,
+  edit histories: Histories<K, Event>,
+  edit snapshots: Snapshots<K, State>,
+  batch: [Step<K, Command>],
+) -> List<List<Event>> fails StaleStep<K> | OutOfRangeStep<K> | RejectedStep<K, Rejection> {
+  check_steps(batch, key => histories.version(key))
+  for index, step in batch {
+    @resume_key(edit snapshots, step.key, histories.get(step.key)) catch failure {
+      fail OutOfRangeStep { step: index, key: step.key, problem: failure.problem }
+    }
+  }
+
+  prepared = @prepare_batch(snapshots, batch)
+  check_room(prepared.commit)
+
+  // The snapshots take the events first, so that no history gets one on which `evolve` panics.
+  @apply_checked(edit snapshots, prepared.commit)
+  histories.append_checked(prepared.commit)
+  prepared.events
+}
 
 fn check_steps<K: Owned + Copy, Command>(batch: [Step<K, Command>], version_of: fn(K) -> Version)
     fails StaleStep<K> {

@@ -71,6 +71,178 @@ test "every step carries its key's version from before the batch" {
   }
 }
 
+test "an accepted batch appends all of its events, and returns each step's" {
+  var histories = words([(1, "a"), (2, "bc"), (3, "d")]), snapshots = Snapshots<Int, Text>()
+  expect recorder.handle_batch(edit histories, edit snapshots, [
+    Step(2, 2, "xy"),
+    Step(9, 0, "w"),
+    Step(8, 0, ""),
+    Step(2, 2, "z"),
+  ]) == [['x', 'y'], ['w'], [], ['z']]
+
+  expect histories == words([(1, "a"), (2, "bcxyz"), (3, "d"), (9, "w")])
+  expect snapshots == snapshots_of(words([(2, "bcxyz"), (9, "w")]))
+}
+
+test "an empty batch succeeds and changes nothing" {
+  var histories = words([(1, "a")]), snapshots = Snapshots<Int, Text>()
+  expect recorder.handle_batch(edit histories, edit snapshots, []).is_empty()
+  expect histories == words([(1, "a")]) and snapshots.is_empty()
+}
+
+test "a rejected batch only catches its snapshots up, and a stale one leaves them alone" {
+  var histories = words([(1, "a")]), snapshots = Snapshots<Int, Text>()
+  accepted: List<Step<Int, Text>> = [Step(9, 0, "w"), Step(1, 1, "x"), Step(1, 1, "y")]
+  expect recorder.handle_batch(
+    edit histories,
+    edit snapshots,
+    accepted + [Step(1, 0, "z")],
+  ) fails StaleStep { step: 3, key: 1, expected: 0, actual: 1 }
+  expect snapshots.is_empty()
+  expect recorder.handle_batch(
+    edit histories,
+    edit snapshots,
+    accepted + [Step(1, 1, "!")],
+  ) fails RejectedStep { step: 3, key: 1, .. }
+  expect histories == words([(1, "a")]) and snapshots == snapshots_of(histories)
+}
+
+test "events that don't reach a snapshot fail the batch at that key's first step" {
+  var histories = words([]), snapshots = Snapshots<Int, Text>()
+  histories.put(2, letters_after(2, "c"))
+  before = copy histories
+  batch: List<Step<Int, Text>> = [Step(1, 0, each("x", "!")), Step(2, 3, "y"), Step(2, 3, "z")]
+  expect recorder.handle_batch(edit histories, edit snapshots, batch) fails OutOfRangeStep {
+    step: 1,
+    key: 2,
+    problem: :missing_events(0, 2),
+  }
+
+  expect recorder.handle_batch(
+    edit histories,
+    edit snapshots,
+    batch + [Step(3, 1, "")],
+  ) fails StaleStep { step: 3, .. }
+  expect histories == before and snapshots.is_empty()
+}
+
+test "a batch evolves no event from before a snapshot, and none of a key that it doesn't name" {
+  // Evolving a pop of 9 would panic.
+  var histories = Histories<Int, StackEvent>(), snapshots = Snapshots<Int, List<u8>>()
+  histories.put(1, History.of([:popped(9), :pushed(2)]))
+  histories.put(2, History.of([:popped(9)]))
+  snapshots[1] = Snapshot { version: 1, state: [1] }
+  expect stack.handle_batch(edit histories, edit snapshots, [Step(1, 2, :pop), Step(1, 2, :pop)])
+    == [[:popped(2)], [:popped(1)]]
+}
+
+type FewKeys = Int where 0 <= it <= 3
+type Plates = List<u8> where it.size <= 2
+type Odds = Int where 0 <= it <= 11
+
+// One step in twelve has a version that's ahead, and one has a version that may be behind.
+data DrawnStep { key: FewKeys, plates: Plates?, odds: Odds }
+type DrawnBatch = List<DrawnStep> where it.size <= 5
+
+// `snapshots` picks one of the sets of snapshots that there have been so far.
+data Round { steps: DrawnBatch, snapshots: u8, has_own_storage: Bool }
+
+type Outcome =
+  | accepted(List<List<StackEvent>>)
+  | stale(StaleStep<Int>)
+  | rejected(RejectedStep<Int, StackRejection>)
+
+// The slow model: each key's commands are handled alone, on a copy that's kept if all are accepted.
+fn handle_alone(edit logs: List<History<StackEvent>>, batch: [Step<Int, StackCommand>]) -> Outcome {
+  for step, Step { key, expected_version, .. } in batch {
+    actual = logs[key].version()
+    if expected_version != actual {
+      return :stale(StaleStep { step, key, expected: expected_version, actual })
+    }
+  }
+
+  var trial = copy logs, events = List<List<StackEvent>>()
+  for step, Step { key, command, .. } in batch {
+    var snapshot = stack.start()
+    version = trial[key].version()
+    events.push(
+      stack.handle(edit trial[key], edit snapshot, version, command) catch Rejected { reason } {
+        return :rejected(RejectedStep { step, key, reason })
+      }
+    )
+  }
+
+  logs = trial
+  :accepted(events)
+}
+
+fn handle_in_steps(
+  edit histories: Histories<Int, StackEvent>,
+  edit snapshots: Snapshots<Int, List<u8>>,
+  batch: [Step<Int, StackCommand>],
+) -> List<List<StackEvent>> {
+  for step in batch {
+    stack.resume_key(edit snapshots, step.key, histories.get(step.key))
+  }
+
+  prepared = stack.prepare_batch(snapshots, batch)
+  histories.append(prepared.commit)
+  stack.apply_batch(edit snapshots, prepared.commit)
+  prepared.events
+}
+
+test "each key ends up as if its accepted commands were handled alone, from whichever snapshots" (
+  rounds: List<Round>,
+) {
+  var logs = List.filled(4, History<StackEvent>())
+  var histories = Histories<Int, StackEvent>(), saved = [Snapshots<Int, List<u8>>()].list()
+  for round in rounds {
+    batch = round.steps.map(step => {
+      version = logs[step.key].version()
+      Step<Int, StackCommand> {
+        key: step.key,
+        expected_version: match step.odds {
+          10 => version + 1
+          11 => version / 2
+          else => version
+        },
+        command: if step.plates is some(more) { :push(more) } else { :pop },
+      }
+    })
+
+    var snapshots = saved[Int(round.snapshots) % saved.size]
+    outcome = Outcome.accepted(
+      if round.has_own_storage {
+        handle_in_steps(edit histories, edit snapshots, batch)
+      } else {
+        stack.handle_batch(edit histories, edit snapshots, batch)
+      }
+    ) catch problem {
+      match problem {
+        StaleStep(stale) => :stale(stale)
+        RejectedStep(rejected) => :rejected(rejected)
+        else => fail problem
+      }
+    }
+
+    expect outcome == handle_alone(edit logs, batch)
+    for key, log in logs {
+      expect histories.get(key) == log and histories.keys().has(key) == (log.version() > 0)
+
+      snapshot = stack.snapshot_of(snapshots, key)
+      expect snapshot == stack.rebuild(History.of(log.events[..snapshot.version]))
+      if outcome is :accepted(_) and batch.any(step => step.key == key) {
+        expect snapshot.version == log.version()
+      }
+    }
+
+    saved.push(snapshots)
+  }
+}
+
+expect "{OutOfRangeStep { step: 1, key: 7, problem: :snapshot_ahead(7, 4) }}"
+  == "step 1, key 7: the snapshot is at version 7, past 4"
+
 expect "{StaleStep<Text> { step: 0, key: "ann", expected: 1, actual: 2 }}"
   == `step 0, key "ann": expected version 1, but found version 2`
 
