@@ -14,3 +14,5 @@ pub Commit<Event: Coded<F>> is Coded { is_saved = true }
 pub Decision<Event: Coded<F>, Rejection: Coded<F>> is Coded { is_saved = true }
 pub Either<Left: Coded<F>, Right: Coded<F>> is Coded { is_saved = true }
 pub Pair<Left: Coded<F>, Right: Coded<F>> is Coded { is_saved = true }
+pub BatchCommit<K: Coded<F>, Event: Coded<F>> is Coded { is_saved = true }
+pub KeyCommit<K: Coded<F>, Event: Coded<F>> is Coded { is_saved = true }

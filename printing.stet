@@ -45,6 +45,28 @@ Pair<Left: Shown, Right: Shown> is Shown {
   }
 }
 
+Step<K: Shown, C: Shown> is Shown {
+  fn text(self) -> Text {
+    "Step \{ key: {part_text(@key)}, expected_version: {@expected_version}, "
+      + "command: {part_text(@command)} }"
+  }
+}
+
+KeyCommit<K: Shown, Event: Shown> is Shown {
+  fn text(self) -> Text {
+    "KeyCommit \{ key: {part_text(@key)}, expected_version: {@expected_version}, "
+      + "events: {@events} }"
+  }
+}
+
+BatchCommit<K: Shown, Event: Shown> is Shown {
+  fn text(self) -> Text { "BatchCommit \{ entries: {@entries} }" }
+}
+
+Prepared<K: Shown, Event: Shown> is Shown {
+  fn text(self) -> Text { "Prepared \{ commit: {@commit}, events: {@events} }" }
+}
+
 // Inside another value, a Text or a Char is quoted and escaped. Printing a list of one leaves those
 // rules to Stet.
 fn part_text<T: Shown>(value: T) -> Text {

@@ -6,3 +6,7 @@ data Commit<Event> { expected_version: Size, events: List<Event> }
 type Decision<Event, Rejection> = accepted(List<Event>) | rejected(Rejection)
 type Either<Left, Right> = left(Left) | right(Right)
 data Pair<Left, Right> { left: Left, right: Right }
+data Step<K, Command> { key: K, expected_version: Size, command: Command }
+data KeyCommit<K, Event> { key: K, expected_version: Size, events: List<Event> }
+data BatchCommit<K, Event> { entries: List<KeyCommit<K, Event>> }
+data Prepared<K, Event> { commit: BatchCommit<K, Event>, events: List<List<Event>> }

@@ -118,3 +118,46 @@ test "a type prints that holds itself inside the package's types" {
   expect "{tree}"
     == `fork(Pair { left: turn(left(leaf)), right: saved(Snapshot { version: 0, state: leaf }) })`
 }
+
+test "steps print as a user's own records do" (key: Text, expected_version: Size, command: Char) {
+  expect "{deciders.Step { key, expected_version, command }}"
+    == "{Step { key, expected_version, command }}"
+}
+
+fn expect_same_text<K: Shown + Owned + Copy, Event: Shown + Owned + Copy>(
+  ours: Prepared<K, Event>,
+) {
+  entries = ours.commit.entries.map(entry => deciders.KeyCommit {
+    key: entry.key,
+    expected_version: entry.expected_version,
+    events: entry.events,
+  })
+
+  commit = deciders.BatchCommit { entries }
+  expect "{commit}" == "{ours.commit}"
+  expect "{deciders.Prepared { commit, events: ours.events }}" == "{ours}"
+}
+
+test "a batch's commit prints as a user's own records do" (
+  by_text: Prepared<Text, Plan>,
+  by_tuple: Prepared<(Name, Int), u8>,
+) {
+  expect_same_text(by_text)
+  expect_same_text(by_tuple)
+}
+
+test "a batch's failures print a user's own key and a combined rejection" {
+  key = Guest { name: "a", seat: none, photo: [] }
+  reason = deciders.Either<Int, Text>.right("no")
+  problem = deciders.OutOfRange.missing_events(0, 2)
+  expect "{deciders.StaleStep { step: 1, key, expected: 2, actual: 3 }}"
+    == "step 1, key {key}: expected version 2, but found version 3"
+  expect "{deciders.RejectedStep { step: 1, key, reason }}"
+    == "step 1, key {key}: the command was rejected: right(\"no\")"
+  expect "{deciders.OutOfRangeStep { step: 1, key, problem }}"
+    == "step 1, key {key}: the history lacks events 1 to 2"
+  expect "{deciders.StaleKey { key, expected: 2, actual: 3 }}"
+    == "key {key}: expected version 2, but found version 3"
+  expect "{deciders.OutOfRangeKey { key, problem }}" == "key {key}: the history lacks events 1 to 2"
+  expect "{deciders.DuplicateKey { key }}" == "the commit lists key {key} twice"
+}

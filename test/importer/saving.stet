@@ -1,6 +1,6 @@
 // A user's records that hold the package's values. `Count` has no line for any format.
 import bytes { Bytes }
-import deciders { Commit, Decision, Either, Pair, Snapshot }
+import deciders { BatchCommit, Commit, Decision, Either, KeyCommit, Pair, Snapshot }
 import json { Json }
 import xml { Xml }
 
@@ -11,6 +11,8 @@ data Archive is Json, Bytes {
   commit: Commit<Either<Count, Text>>,
   decisions: List<Decision<Count, Text>>,
 }
+
+data Journal is Json, Bytes { commit: BatchCommit<Count, Either<Count, Text>> }
 
 data Export is Xml { snapshot: Snapshot<Pair<Count, Text>> }
 

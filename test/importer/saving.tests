@@ -181,6 +181,9 @@ fn expect_upgrade_everywhere<Old: Json + Bytes<bytes.Anywhere> + Owned + Copy, N
   expect_upgrade(Either<Text, Old>.right(before), Either<Text, New>.right(now))
   expect_upgrade(Pair { left: before, right: 1 }, Pair { left: now, right: 1 })
   expect_upgrade(Pair { left: 1, right: before }, Pair { left: 1, right: now })
+  expect_upgrade(batch_of(1, before), batch_of(1, now))
+  expect_upgrade(batch_of(before, 1), batch_of(now, 1))
+  expect_upgrade(batch_of(before, before).entries[0], batch_of(now, now).entries[0])
 }
 
 fn in_dollars(dollars: u32) -> PaymentV1 { PaymentV1 { amount: dollars } }
@@ -234,4 +237,25 @@ test "a value gets just the upgrades that came after it was saved" (dollars: u32
 test "first-version values are written as they would be with no versions" (shape: Deep<u32>) {
   event = deep_of(shape, in_dollars)
   expect forms_of(event) == forms_of(Message(event))
+}
+
+fn batch_of<K: Owned + Copy, Event: Owned + Copy>(key: K, event: Event) -> BatchCommit<K, Event> {
+  BatchCommit { entries: [KeyCommit { key, expected_version: 4, events: [event] }] }
+}
+
+test "the exact JSON and bytes of a batch's commit" {
+  expect forms_of(batch_of(7, old_payment))
+    == `{"entries":[{"key":7,"expected_version":4,"events":[{"amount":3}]}]}`
+      + " 81abeda10379a05cf118fd07a101cc390304"
+  expect forms_of(batch_of(7, new_payment))
+    == `{"entries":[{"key":7,"expected_version":4,"events":[{"stet_version":2,"amount":300}]}]}`
+      + " 81abeda10379a05cf118fd07a1020000cc3902192c0104"
+}
+
+test "a batch's commit reads back, by itself and inside a user's record" (
+  commit: BatchCommit<Text, Either<Int, Text>>,
+  journal: Journal,
+) {
+  expect_upgrade(commit, commit)
+  expect_upgrade(journal, journal)
 }
