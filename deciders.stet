@@ -12,6 +12,7 @@ part batch_commits
 part batches
 part composition
 part test_kit
+part batch_test_kit
 part formats
 part printing
 

@@ -62,3 +62,10 @@ fn snapshots_of(histories: Histories<Int, Char>) -> Snapshots<Int, Text> {
   for key in histories.keys() { snapshots[key] = recorder.rebuild(histories.get(key)) }
   snapshots
 }
+
+// A decider with a bug: it answers whatever its command says, though its total overflows past 255.
+const careless = Decider { initial: u8(0), decide: decide_careless, evolve: evolve_careless }
+
+fn decide_careless(_: u8, answer: Decision<u8, Bool>) -> Decision<u8, Bool> { answer }
+
+fn evolve_careless(edit total: u8, amount: u8) { total += amount }

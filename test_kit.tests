@@ -48,13 +48,6 @@ test "a combined decider is tested like any other" {
   expect given.when(:right("!")).then_rejected(:right("no shouting")) succeeds
 }
 
-// A decider with a bug: it answers whatever its command says, though its total overflows past 255.
-const careless = Decider { initial: u8(0), decide: decide_careless, evolve: evolve_careless }
-
-fn decide_careless(_: u8, answer: Decision<u8, Bool>) -> Decision<u8, Bool> { answer }
-
-fn evolve_careless(edit total: u8, amount: u8) { total += amount }
-
 test "a scenario doesn't pass if `evolve` panics on its events" {
   sim.allow_panics(1)
   trial = careless.given([200]).when(:accepted([55, 1]))
