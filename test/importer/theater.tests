@@ -1,4 +1,7 @@
-import deciders { Either, History, Mismatch, Rejected, left_events, right_events }
+import deciders {
+  BatchMismatch, Either, Histories, History, Mismatch, Pair, Rejected, RejectedStep, Snapshots,
+  StaleKey, Step, left_events, right_events,
+}
 
 test "a combined decider's report prints" {
   var report = ""
@@ -97,4 +100,51 @@ test "a decider whose types don't print can be routed, stored, replayed and spli
   doors.resume(edit replay, History.after(1, copy history.events[1..]))
   expect replay == snapshot
   expect left_events(history.events) == [front] and right_events(history.events) == [back]
+}
+
+fn printed_batch_outcome(version: Size, amount: Int) -> Text {
+  var histories = Histories<Text, Either<Event, Int>>()
+  var snapshots = Snapshots<Text, Pair<Set<Int>, Int>>()
+  batch: List<Step<Text, Either<Request, Int>>> = [
+    Step("a", 0, :left(:book(7))),
+    Step("b", version, :right(amount)),
+  ]
+  events = both.handle_batch(edit histories, edit snapshots, batch) catch problem {
+    return "{problem}"
+  }
+
+  "{events} {snapshots["b"]}"
+}
+
+test printed_batch_outcome {
+  0, -1 => `step 1, key "b": the command was rejected: right("negative")`
+  1, 5  => `step 1, key "b": expected version 1, but found version 0`
+  0, 5  => `[[left(booked(7))], [right(5)]] Snapshot { version: 1, state: Pair { left: Set {}, right: 5 } }`
+}
+
+test "a routed decider whose types and keys don't print can be run and tested in batches" {
+  front = Token { code: "front" }
+  back = Token { code: "back" }
+  door = Decider { initial: Token { code: "" }, decide: decide_door, evolve: evolve_door }
+  doors = combine(door, door).routed(door_for)
+  var histories = Histories<Token, Either<Token, Token>>()
+  var snapshots = Snapshots<Token, Pair<Token, Token>>()
+  batch = [Step(front, 0, front), Step(back, 0, front), Step(front, 0, back)].list()
+  events: List<List<Either<Token, Token>>> = [[:left(front)], [:left(front)], [:right(back)]]
+  commit = doors.prepare_batch(snapshots, batch).commit
+
+  expect doors.handle_batch(edit histories, edit snapshots, batch + batch) fails RejectedStep {
+    step: 3,
+    ..,
+  }
+
+  expect doors.handle_batch(edit histories, edit snapshots, batch) == events
+  expect histories.append(commit) fails StaleKey { expected: 0, actual: 2, .. }
+  expect doors.apply_batch(edit snapshots, commit) fails StaleKey { expected: 0, actual: 2, .. }
+  expect doors.state_of(histories, edit snapshots, front).right == back
+  expect histories.keys() == [front, back]
+
+  trial = doors.given_keys(Map<Token, List<Either<Token, Token>>>()).when(batch)
+  expect trial.then(events) succeeds
+  expect trial.then([]) fails BatchMismatch { difference: :extra_step, .. }
 }

@@ -1,0 +1,151 @@
+import deciders {
+  BatchCommit, BatchMismatch, Histories, History, KeyCommit, RejectedStep, Snapshots, StaleKey,
+  StaleStep, Step, Version,
+}
+
+type Batch = List<Step<Text, Request>>
+
+const opening = Map<Text, List<Event>>.of_pairs([
+  ("ann", [:deposited(100)]),
+  ("bob", [:deposited(20), :deposited(30)]),
+  ("cy", [:closed]),
+])
+
+const ann_pays_bob: Batch = [Step("ann", 1, :withdraw(30)), Step("bob", 2, :deposit(30))]
+const ann_pays_cy: Batch = [Step("ann", 1, :withdraw(30)), Step("cy", 1, :deposit(30))]
+
+type Bank { histories: Histories<Text, Event>, snapshots: Snapshots<Text, Account> }
+
+fn Bank.new() -> Bank {
+  var bank = Bank { histories: Histories(), snapshots: Map() }
+  for key, events in opening {
+    bank.histories.put(key, History.of(events))
+    account.resume_key(edit bank.snapshots, key, bank.histories.get(key))
+  }
+
+  bank
+}
+
+fn Bank.handle(edit self, batch: Batch) -> List<List<Event>> {
+  account.handle_batch(edit @histories, edit @snapshots, batch)
+}
+
+fn Bank.prepare(self, batch: Batch) -> BatchCommit<Text, Event> {
+  account.prepare_batch(@snapshots, batch).commit
+}
+
+// Whether both the key's history and its snapshot are at this version, with this balance.
+fn Bank.is_at(self, key: Text, version: Version, balance: Int) -> Bool {
+  snapshot = account.snapshot_of(@snapshots, key)
+  snapshot == account.rebuild(@histories.get(key))
+    and snapshot.version == version
+    and snapshot.state.balance == balance
+}
+
+test "a transfer lands on both accounts, and is stale when it's sent again" {
+  var bank = Bank()
+  expect bank.handle(ann_pays_bob) == [[:withdrawn(30)], [:deposited(30)]]
+  expect bank.is_at("ann", 2, 70) and bank.is_at("bob", 3, 80)
+  expect bank.handle(ann_pays_bob) fails StaleStep { step: 0, key: "ann", expected: 1, actual: 2 }
+}
+
+test "a rejected step undoes the steps before it" {
+  var bank = Bank()
+  expect bank.handle(ann_pays_cy) fails RejectedStep { step: 1, key: "cy", reason: :already_closed }
+  expect bank.is_at("ann", 1, 100)
+  expect bank.handle([
+    Step("dee", 0, :deposit(5)),
+    Step("ann", 1, :withdraw(500)),
+  ]) fails RejectedStep { step: 1, key: "ann", reason: :insufficient_funds(100) }
+  expect bank.histories.keys() == ["ann", "bob", "cy"]
+}
+
+test "every version is checked first, against the version from before the batch" {
+  var bank = Bank()
+  expect bank.handle([
+    Step("ann", 1, :withdraw(500)),
+    Step("bob", 1, :deposit(500)),
+  ]) fails StaleStep { step: 1, key: "bob", expected: 1, actual: 2 }
+  expect bank.handle([Step("ann", 1, :deposit(5)), Step("ann", 2, :deposit(5))]) fails StaleStep {
+    step: 1,
+    key: "ann",
+    expected: 2,
+    actual: 1,
+  }
+}
+
+fn bob_twice(cents: Int) -> Batch {
+  [Step("bob", 2, :deposit(10)), Step("ann", 1, :withdraw(10)), Step("bob", 2, :withdraw(cents))]
+}
+
+test "an account that comes up again can spend what the batch gave it" {
+  var bank = Bank()
+  commit = bank.prepare(bob_twice(60))
+  expect commit.entries == [
+    KeyCommit { key: "bob", expected_version: 2, events: [:deposited(10), :withdrawn(60)] },
+    KeyCommit { key: "ann", expected_version: 1, events: [:withdrawn(10)] },
+  ]
+  bank.histories.append(commit)
+  account.apply_batch(edit bank.snapshots, commit)
+  expect bank.is_at("bob", 4, 0) and bank.is_at("ann", 2, 90)
+}
+
+test "an account that comes up again can spend no more than that" {
+  var bank = Bank()
+  expect bank.handle(bob_twice(61)) fails RejectedStep {
+    step: 2,
+    key: "bob",
+    reason: :insufficient_funds(60),
+  }
+
+  expect bank.is_at("bob", 2, 50)
+}
+
+test "of batches that were prepared together, only one that shares a key is stale" {
+  var bank = Bank()
+  first = bank.prepare(ann_pays_bob)
+  second = bank.prepare([Step("dee", 0, :deposit(5)), Step("bob", 2, :withdraw(5))])
+  third = bank.prepare([Step("eve", 0, :deposit(7))])
+
+  bank.histories.append(first)
+  expect bank.histories.append(second) fails StaleKey { key: "bob", expected: 2, actual: 3 }
+  bank.histories.append(third)
+  expect bank.histories.keys() == ["ann", "bob", "cy", "eve"]
+
+  account.apply_batch(edit bank.snapshots, first)
+  expect account.apply_batch(edit bank.snapshots, second) fails StaleKey {
+    key: "bob",
+    expected: 2,
+    actual: 3,
+  }
+
+  account.apply_batch(edit bank.snapshots, third)
+  expect bank.is_at("dee", 0, 0) and bank.is_at("bob", 3, 80) and bank.is_at("eve", 1, 7)
+}
+
+test "a step with no events makes the write depend on its account" {
+  var bank = Bank()
+  commit = bank.prepare([Step("ann", 1, :has_at_least(100)), Step("bob", 2, :deposit(5))])
+  expect commit.entries[0] == KeyCommit { key: "ann", expected_version: 1, events: [] }
+  _ = bank.handle([Step("ann", 1, :withdraw(1))])
+  expect bank.histories.append(commit) fails StaleKey { key: "ann", expected: 1, actual: 2 }
+  expect bank.is_at("bob", 2, 50)
+}
+
+test "the test kit judges a transfer" {
+  paid = account.given_keys(opening).when(ann_pays_bob)
+  expect paid.then([[:withdrawn(30)], [:deposited(30)]]) succeeds
+
+  var report = ""
+  paid.then([[:withdrawn(30)], [:deposited(31)]]) catch mismatch { report = "{mismatch}" }
+  expect report.lines()[0] == `step 1, key "bob": the event at index 0 is wrong`
+
+  refused = account.given_keys(opening).when(ann_pays_cy)
+  expect refused.then_rejected(1, :already_closed) succeeds
+  expect refused.then_rejected(0, :already_closed) fails BatchMismatch {
+    step: 0,
+    key: some("ann"),
+    difference: :outcome(:should_be_rejected),
+    ..,
+  }
+}
