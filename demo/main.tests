@@ -14,5 +14,8 @@ test "the demo shows each outcome, and the same state both ways" {
     "spend(withdraw(50)): the command was rejected: left(insufficient_funds(30))",
     "both accounts' events: [left(deposited(30)), right(deposited(70))]",
     "the savings account's: [deposited(70)]",
+    "ann to cy: balances of 0 and 100",
+    `ann to dee: key "ann": expected version 1, but found version 2`,
+    "bob to eve: balances of 0 and 100",
   ]
 }

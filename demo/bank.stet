@@ -1,0 +1,96 @@
+// Moves money between accounts in storage of your own, which several writers may share.
+import deciders {
+  BatchCommit, DuplicateKey, Histories, History, Snapshot, Snapshots, StaleKey, Step, Version,
+}
+import ./account { Account, Cents, Event, Request, account }
+import ./ledger { StorageError }
+
+const events_per_snapshot = 100
+
+// Every account's storage. A real provider would be a database.
+pub port Accounts {
+  latest_snapshot(name: Str) within 5s -> Snapshot<Account>?
+  events_after(name: Str, version: Version) within 5s -> List<Event>
+
+  // All of the version checks and all of the writes have to be one atomic step, such as a
+  // transaction.
+  append(commit: BatchCommit<Text, Event>) keeps within 5s
+    -> appended | conflict(StaleKey<Text>) | duplicate(DuplicateKey<Text>)
+
+  save_snapshot(name: Str, snapshot: Snapshot<Account>) keeps within 5s -> saved
+}
+
+// An account, and the version at which the sender last saw it.
+pub data Party { name: Text, version: Version }
+
+// Withdraws from one account and deposits to another, or does neither. Returns their new snapshots.
+pub fn transfer(payer: Party, payee: Party, cents: Cents) -> Snapshots<Text, Account> {
+  batch: [Step<Text, Request>; 2] = [
+    Step(payer.name, payer.version, :withdraw(cents)),
+    Step(payee.name, payee.version, :deposit(cents)),
+  ]
+
+  // Another writer may get in between these reads. If so, the write finds a version stale.
+  var snapshots = Snapshots<Text, Account>(), saved_versions = Map<Text, Version>()
+  for step in batch {
+    if saved_versions.has(step.key) { continue }
+    saved_versions[step.key] = load(edit snapshots, step.key)
+  }
+
+  commit = account.prepare_batch(snapshots, batch).commit
+  match Accounts.append(commit) {
+    :appended | :cut_short(:appended) => account.apply_batch(edit snapshots, commit)
+    :conflict(stale) | :cut_short(:conflict(stale)) => fail stale
+    :duplicate(twice) | :cut_short(:duplicate(twice)) => fail twice
+    :timed_out | :canceled | :malformed => fail StorageError.unconfirmed
+  }
+
+  // If one of these is lost, the next transfer only has more events to read.
+  for name, snapshot in snapshots {
+    if snapshot.version - saved_versions[name] >= events_per_snapshot {
+      _ = Accounts.save_snapshot(name, snapshot)
+    }
+  }
+
+  snapshots
+}
+
+// Reads an account's saved snapshot and the events since. Returns the saved snapshot's version.
+fn load(edit snapshots: Snapshots<Text, Account>, name: Text) -> Version {
+  :ok(saved) = Accounts.latest_snapshot(name) else fail StorageError.unreadable
+  version = saved?.version else 0
+  :ok(since) = Accounts.events_after(name, version) else fail StorageError.unreadable
+  snapshots[name] = saved else account.start()
+  account.resume_key(edit snapshots, name, History.after(version, since))
+  version
+}
+
+// Storage in memory. No other task runs during one of its methods, so `append` is atomic.
+pub shared type MemoryAccounts {
+  pub histories: Histories<Text, Event> = Histories(),
+  pub snapshots: Snapshots<Text, Account> = Map(),
+}
+
+pub MemoryAccounts is Accounts {
+  fn latest_snapshot(self, name: Str) -> Accounts.latest_snapshot { :ok(@snapshots.get(name)) }
+
+  fn events_after(self, name: Str, version: Version) -> Accounts.events_after {
+    :ok(copy @histories.get(name).events[version..])
+  }
+
+  fn append(edit self, commit: BatchCommit<Text, Event>) -> Accounts.append {
+    @histories.append(commit) catch problem {
+      return match problem {
+        StaleKey(stale) => :conflict(stale)
+        DuplicateKey(twice) => :duplicate(twice)
+      }
+    }
+
+    :appended
+  }
+
+  fn save_snapshot(edit self, name: Str, snapshot: Snapshot<Account>) -> Accounts.save_snapshot {
+    @snapshots[name] = snapshot
+    :saved
+  }
+}
