@@ -23,6 +23,7 @@ pub type BatchTrial<K: Key + Owned + Copy, C: Owned + Copy, E: Owned + Copy, S: 
   actual: List<Decision<E, R>> = [],
   commit: BatchCommit<K, E>? = none,
 }
+  claim if @commit is some(commit) { commit.lists_each_key_once() }
 
 // How a step differs from what the test expects.
 pub type StepDifference =

@@ -55,11 +55,15 @@ pub fn Decider.prepare_batch<Command, Event, State, Rejection, K: Key + Owned + 
   snapshots: Snapshots<K, State>,
   batch: [Step<K, Command>],
 ) -> Prepared<K, Event> fails StaleStep<K> | RejectedStep<K, Rejection> {
+  claim if succeeds { result.commit.lists_each_key_once() }
+
   check_steps(batch, key => version_in(snapshots, key))
 
   var entries = Map<K, KeyCommit<K, Event>>(), drafts = Map<K, Draft<State>>()
   var step_events = List<List<Event>>()
   for index, step in batch {
+    invariant every key, entry in entries { entry.key == key }
+
     key = step.key
     edit entry = entries.get_or_insert_by(key, () => KeyCommit {
       key,

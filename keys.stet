@@ -5,9 +5,10 @@ part of deciders
 // A history for each key. A key that hasn't been used has an empty one.
 pub type Histories<K: Key + Owned + Copy, Event: Owned + Copy> {
   by_key: Map<K, History<Event>>,
-  // What `get` lends for an unused key. It stays empty.
+  // What `get` lends for an unused key.
   unused: History<Event>,
 }
+  claim @unused.start == 0 and @unused.events.is_empty()
 
 // A snapshot for each key. A key that has none is at version 0, with the initial state.
 pub type Snapshots<K: Key + Owned + Copy, State: Owned + Copy> = Map<K, Snapshot<State>>
@@ -19,10 +20,21 @@ OutOfRangeKey<K: Shown> is Shown {
   fn text(self) -> Text { "key {part_text(@key)}: {@problem}" }
 }
 
-pub fn Histories.new() -> Histories<K, Event> { Histories { by_key: Map(), unused: History.new() } }
+pub fn Histories.new() -> Histories<K, Event> {
+  claim every key: K { result.version(key) == 0 }
+
+  Histories { by_key: Map(), unused: History.new() }
+}
 
 // Starts a key from a history that you've loaded, in place of any that it had.
-pub fn Histories.put(edit self, key: K, take history: History<Event>) { @by_key[key] = history }
+pub fn Histories.put(edit self, key: K, take history: History<Event>) {
+  claim identical(@get(key), old history)
+  claim every other: K {
+    other == key or identical(@get(other), (old self).get(other))
+  }
+
+  @by_key[key] = history
+}
 
 // A key's history, which has its events.
 pub fn Histories.get(self, key: K) -> read History<Event> {
@@ -45,6 +57,25 @@ pub fn Decider.resume_key<Command, Event, State, Rejection, K: Key + Owned + Cop
   key: K,
   history: History<Event>,
 ) fails OutOfRangeKey<K> {
+  spec before = @snapshot_of(old snapshots, key)
+
+  claim succeeds == (history.start <= before.version <= history.version())
+  claim if fails OutOfRangeKey { key: named, .. } {
+    named == key and identical(snapshots, old snapshots)
+  }
+
+  claim if succeeds {
+    version_in(snapshots, key) == history.version()
+      and identical(
+        @state_in(snapshots, key),
+        @folded(before.state, history.events[before.version - history.start..]),
+      )
+  }
+
+  claim every other: K {
+    other == key or identical(snapshots.get(other), (old snapshots).get(other))
+  }
+
   {
     if edit snapshots.get(key) is some(snapshot) {
       @resume(edit snapshot, history)

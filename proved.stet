@@ -4,8 +4,8 @@
 // nothing if there were none. So this file stores a decider that looks its answers up in tables.
 // The proofs hold whatever is in those, and any run of any decider can be written as such tables.
 import ./deciders {
-  Decider, Decision, Difference, Either, History, Mismatch, Pair, Rejected, Snapshot, Version,
-  combine, left_events, right_events,
+  BatchCommit, Decider, Decision, Difference, Either, Histories, History, Mismatch, Pair, Rejected,
+  Snapshot, Version, combine, left_events, right_events,
 }
 
 pub type Tabled = Decider<Int, Int, Int, Int>
@@ -256,4 +256,32 @@ fn is_first_difference(
     (:should_be_rejected, :rejected(_), :accepted(_)) => true
     else => false
   }
+}
+
+pub type TabledCommit = BatchCommit<Int, Int>
+
+// Two writers prepare batches at the current versions, and race to append them. The first lands.
+// The second lands too, unless it names a key that the first gave events, and then it changes
+// nothing.
+pub fn batches_conflict_only_on_shared_keys(
+  edit histories: Histories<Int, Int>,
+  first: TabledCommit,
+  second: TabledCommit,
+) -> Bool {
+  proved require is_current(first, histories) and is_current(second, histories)
+  claim succeeds
+    and result == not any won in first.entries {
+      won.events.size > 0 and any late in second.entries { late.key == won.key }
+    }
+
+  claim succeeds and (result or histories.has_appended(old histories, first))
+
+  histories.append(first)
+  histories.append(second) catch _ { return false }
+  true
+}
+
+spec fn is_current(commit: TabledCommit, histories: Histories<Int, Int>) -> Bool {
+  commit.lists_each_key_once()
+    and every entry in commit.entries { entry.expected_version == histories.version(entry.key) }
 }
