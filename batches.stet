@@ -48,6 +48,42 @@ OutOfRangeStep<K: Shown> is Shown {
 
 fn step_text<K: Shown>(step: Size, key: K) -> Text { "step {step}, key {part_text(key)}" }
 
+// The events that a key gains if its own commands among these steps are decided alone and in order,
+// starting from a state. The claims about a batch are written with it.
+pub spec fn Decider.events_alone<Command, Event, State, Rejection, K: Key + Owned + Copy>(
+  self,
+  state: State,
+  key: K,
+  steps: [Step<K, Command>],
+) -> [Event] {
+  claim result.size == 0 or any step in steps { step.key == key }
+
+  step = steps.last() else return []
+  earlier = @events_alone(state, key, steps[..steps.size - 1])
+  if step.key == key and @decide(@folded(state, earlier), step.command) is :accepted(events) {
+    earlier + events
+  } else {
+    earlier
+  }
+}
+
+// What `decide` says of one step, if its key had this state before the batch.
+pub spec fn Decider.decision_alone<Command, Event, State, Rejection, K: Key + Owned + Copy>(
+  self,
+  state: State,
+  batch: [Step<K, Command>],
+  at: Int,
+) -> Decision<Event, Rejection> {
+  require 0 <= at < batch.size
+
+  @decide(@folded(state, @events_alone(state, batch[at].key, batch[..at])), batch[at].command)
+}
+
+proof fn Decider.folds_in_parts(self, state: State, events: [Event], at: Int) {
+  require 0 <= at <= events.size
+  claim identical(@folded(@folded(state, events[..at]), events[at..]), @folded(state, events))
+}
+
 // Checks every step's version, decides the steps in order, and returns what to write. It changes
 // nothing. As with `prepare`, the snapshots of the batch's keys should be up to date.
 pub fn Decider.prepare_batch<Command, Event, State, Rejection, K: Key + Owned + Copy>(
@@ -55,14 +91,88 @@ pub fn Decider.prepare_batch<Command, Event, State, Rejection, K: Key + Owned + 
   snapshots: Snapshots<K, State>,
   batch: [Step<K, Command>],
 ) -> Prepared<K, Event> fails StaleStep<K> | RejectedStep<K, Rejection> {
+  claim (fails StaleStep)
+    == any step in batch { step.expected_version != version_in(snapshots, step.key) }
+  claim if fails StaleStep { step, key, expected, actual } {
+    batch.find_where(it => it.expected_version != version_in(snapshots, it.key)) == step
+      and key == batch[step].key
+      and expected == batch[step].expected_version
+      and actual == version_in(snapshots, key)
+  }
+
+  claim if fails RejectedStep { step, key, reason } {
+    step < batch.size
+      and key == batch[step].key
+      and @decision_alone(@state_in(snapshots, key), batch, step) is :rejected(given)
+      and identical(given, reason)
+      and every at in 0..step {
+        @decision_alone(@state_in(snapshots, batch[at].key), batch, at) is :accepted(_)
+      }
+  }
+
+  claim if succeeds {
+    result.events.size == batch.size and every at, step in batch {
+      @decision_alone(@state_in(snapshots, step.key), batch, at) is :accepted(events)
+        and identical(events, result.events[at])
+    }
+  }
+
+  // The commit has one entry for each key that the batch names, and no other.
   claim if succeeds { result.commit.lists_each_key_once() }
+  claim if succeeds {
+    every key: K {
+      (any entry in result.commit.entries { entry.key == key })
+        == any step in batch { step.key == key }
+    }
+  }
+
+  claim if succeeds {
+    every entry in result.commit.entries {
+      entry.expected_version == version_in(snapshots, entry.key)
+        and identical(
+          entry.events,
+          @events_alone(@state_in(snapshots, entry.key), entry.key, batch),
+        )
+    }
+  }
 
   check_steps(batch, key => version_in(snapshots, key))
+  prove every step in batch { step.expected_version == version_in(snapshots, step.key) }
 
   var entries = Map<K, KeyCommit<K, Event>>(), drafts = Map<K, Draft<State>>()
   var step_events = List<List<Event>>()
   for index, step in batch {
-    invariant every key, entry in entries { entry.key == key }
+    invariant step_events.size == index
+    invariant every at in 0..index {
+      @decision_alone(@state_in(snapshots, batch[at].key), batch, at) is :accepted(events)
+        and identical(events, step_events[at])
+    }
+
+    invariant every key: K {
+      entries.has(key) == any at in 0..index { batch[at].key == key }
+    }
+
+    invariant every key, entry in entries {
+      entry.key == key and entry.expected_version == version_in(snapshots, key)
+    }
+
+    invariant every key: K {
+      gained = @events_alone(@state_in(snapshots, key), key, batch[..index])
+      if entries.get(key) is some(entry) {
+        identical(entry.events, gained)
+      } else {
+        gained.size == 0
+      }
+    }
+
+    invariant every key, draft in drafts {
+      entries.get(key) is some(entry)
+        and draft.applied <= entry.events.size
+        and identical(
+          draft.state,
+          @folded(@state_in(snapshots, key), entry.events[..draft.applied]),
+        )
+    }
 
     key = step.key
     edit entry = entries.get_or_insert_by(key, () => KeyCommit {
@@ -75,6 +185,7 @@ pub fn Decider.prepare_batch<Command, Event, State, Rejection, K: Key + Owned + 
       @decide(@state_in(snapshots, key), step.command)
     } else {
       edit draft = drafts.get_or_insert_by(key, () => Draft { state: @state_in(snapshots, key) })
+      proof @folds_in_parts(@state_in(snapshots, key), entry.events, draft.applied)
       @fold(edit draft.state, entry.events[draft.applied..])
       draft.applied = entry.events.size
       @decide(draft.state, step.command)

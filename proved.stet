@@ -5,7 +5,7 @@
 // The proofs hold whatever is in those, and any run of any decider can be written as such tables.
 import ./deciders {
   BatchCommit, Decider, Decision, Difference, Either, Histories, History, Mismatch, Pair, Rejected,
-  Snapshot, Version, combine, left_events, right_events,
+  RejectedStep, Snapshot, Snapshots, StaleStep, Step, Version, combine, left_events, right_events,
 }
 
 pub type Tabled = Decider<Int, Int, Int, Int>
@@ -284,4 +284,34 @@ pub fn batches_conflict_only_on_shared_keys(
 spec fn is_current(commit: TabledCommit, histories: Histories<Int, Int>) -> Bool {
   commit.lists_each_key_once()
     and every entry in commit.entries { entry.expected_version == histories.version(entry.key) }
+}
+
+pub type TabledBatch = List<Step<Int, Int>>
+
+// If a batch was prepared from up-to-date snapshots, the histories and the snapshots both take its
+// commit, and any key gains just the events that its own commands would give it alone.
+pub fn a_prepared_batch_lands(
+  decider: Tabled,
+  edit histories: Histories<Int, Int>,
+  edit snapshots: Snapshots<Int, Int>,
+  batch: TabledBatch,
+  key: Int,
+) {
+  proved require every step in batch {
+    decider.snapshot_of(snapshots, step.key).version == histories.version(step.key)
+  }
+
+  spec before = decider.snapshot_of(old snapshots, key)
+  spec gained = decider.events_alone(before.state, key, batch)
+  claim succeeds or fails StaleStep or fails RejectedStep
+  claim if succeeds {
+    after = decider.snapshot_of(snapshots, key)
+    histories.get(key).events == (old histories).get(key).events + gained
+      and after.version == before.version + gained.size
+      and after.state == decider.folded(before.state, gained)
+  }
+
+  commit = decider.prepare_batch(snapshots, batch).commit
+  histories.append(commit)
+  decider.apply_batch(edit snapshots, commit)
 }
