@@ -215,20 +215,117 @@ pub fn Decider.handle_batch<Command, Event, State, Rejection, K: Key + Owned + C
   edit snapshots: Snapshots<K, State>,
   batch: [Step<K, Command>],
 ) -> List<List<Event>> fails StaleStep<K> | OutOfRangeStep<K> | RejectedStep<K, Rejection> {
+  spec before = old histories
+  spec from = old snapshots
+
+  // Only the keys that it names can make it stale.
+  spec is_stale = any step in batch { step.expected_version != before.version(step.key) }
+  claim (fails StaleStep) == is_stale
+  claim if fails StaleStep { step, key, expected, actual } {
+    batch.find_where(it => it.expected_version != before.version(it.key)) == step
+      and key == batch[step].key
+      and expected == batch[step].expected_version
+      and actual == before.version(key)
+      and identical(snapshots, from)
+  }
+
+  claim (fails OutOfRangeStep)
+    == (not is_stale and any step in batch { not before.reaches(from, step.key) })
+  claim if fails OutOfRangeStep { step, key, .. } {
+    batch.find_where(it => not before.reaches(from, it.key)) == step and key == batch[step].key
+  }
+
+  // Each step's outcome is what `decide` says of its key alone, after all of the key's events.
+  claim if fails RejectedStep { step, key, reason } {
+    step < batch.size
+      and key == batch[step].key
+      and @decision_alone(@latest(before, from, key), batch, step) is :rejected(given)
+      and identical(given, reason)
+      and every at in 0..step {
+        @decision_alone(@latest(before, from, batch[at].key), batch, at) is :accepted(_)
+      }
+  }
+
+  claim if succeeds {
+    result.size == batch.size and every at, step in batch {
+      @decision_alone(@latest(before, from, step.key), batch, at) is :accepted(events)
+        and identical(events, result[at])
+    }
+  }
+
+  // It lands on all of its keys or on none.
+  claim if fails {
+    identical(histories, before) and every key: K {
+      identical(snapshots.get(key), from.get(key)) or @is_caught_up(before, from, snapshots, key)
+    }
+  }
+
+  claim if succeeds {
+    every step in batch {
+      key = step.key
+      latest = @latest(before, from, key)
+      gained = @events_alone(latest, key, batch)
+      histories.get(key).start == before.get(key).start
+        and identical(histories.get(key).events, before.get(key).events + gained)
+        and version_in(snapshots, key) == histories.version(key)
+        and identical(@state_in(snapshots, key), @folded(latest, gained))
+    }
+  }
+
+  claim every key: K {
+    (any step in batch { step.key == key })
+      or (identical(histories.get(key), before.get(key))
+        and identical(snapshots.get(key), from.get(key)))
+  }
+
+  // No history gets an event on which `evolve` panics, since the snapshots take it first.
+  claim before Histories<K, Event>.append_checked(_, written) {
+    any Decider<Command, Event, State, Rejection>.apply_checked<K>(_, _, applied) returned _ {
+      identical(applied, written)
+    }
+  }
+
   check_steps(batch, key => histories.version(key))
+  @resume_steps(histories, edit snapshots, batch)
+  prepared = @prepare_batch(snapshots, batch)
+  check_room(prepared.commit)
+  @apply_checked(edit snapshots, prepared.commit)
+  histories.append_checked(prepared.commit)
+  prepared.events
+}
+
+fn Decider.resume_steps<Command, Event, State, Rejection, K: Key + Owned + Copy>(
+  self,
+  histories: Histories<K, Event>,
+  edit snapshots: Snapshots<K, State>,
+  batch: [Step<K, Command>],
+) fails OutOfRangeStep<K> {
+  spec from = old snapshots
+
+  claim succeeds == every step in batch { histories.reaches(from, step.key) }
+  claim if fails OutOfRangeStep { step, key, .. } {
+    batch.find_where(it => not histories.reaches(from, it.key)) == step and key == batch[step].key
+  }
+
+  claim if succeeds {
+    every step in batch { @is_caught_up(histories, from, snapshots, step.key) }
+  }
+
+  claim every key: K {
+    identical(snapshots.get(key), from.get(key))
+      or (@is_caught_up(histories, from, snapshots, key) and any step in batch { step.key == key })
+  }
+
   for index, step in batch {
+    invariant every at in 0..index { @is_caught_up(histories, from, snapshots, batch[at].key) }
+    invariant every key: K {
+      identical(snapshots.get(key), from.get(key)) or any at in 0..index { batch[at].key == key }
+    }
+
     @resume_key(edit snapshots, step.key, histories.get(step.key)) catch failure {
       fail OutOfRangeStep { step: index, key: step.key, problem: failure.problem }
     }
   }
-
-  prepared = @prepare_batch(snapshots, batch)
-  check_room(prepared.commit)
-
-  // The snapshots take the events first, so that no history gets one on which `evolve` panics.
-  @apply_checked(edit snapshots, prepared.commit)
-  histories.append_checked(prepared.commit)
-  prepared.events
 }
 
 fn check_steps<K: Owned + Copy, Command>(batch: [Step<K, Command>], version_of: fn(K) -> Version)

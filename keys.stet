@@ -116,3 +116,37 @@ fn Decider.state_in<Command, Event, State, Rejection, K: Key + Owned + Copy>(
 
   if snapshots.get(key) is some(snapshot) { snapshot.state } else { @initial }
 }
+
+// Whether a key's events can bring its snapshot up to date.
+pub spec fn Histories.reaches<K, Event, State: Owned + Copy>(
+  self,
+  snapshots: Snapshots<K, State>,
+  key: K,
+) -> Bool {
+  @get(key).start <= version_in(snapshots, key) <= @version(key)
+}
+
+// A key's state after all of its events, if they reach its snapshot.
+pub spec fn Decider.latest<Command, Event, State, Rejection, K: Key + Owned + Copy>(
+  self,
+  histories: Histories<K, Event>,
+  snapshots: Snapshots<K, State>,
+  key: K,
+) -> State {
+  if not histories.reaches(snapshots, key) { return @state_in(snapshots, key) }
+  history = histories.get(key)
+  @folded(@state_in(snapshots, key), history.events[version_in(snapshots, key) - history.start..])
+}
+
+// Whether a key's snapshot has gained all of its history's events, and no other.
+pub spec fn Decider.is_caught_up<Command, Event, State, Rejection, K: Key + Owned + Copy>(
+  self,
+  histories: Histories<K, Event>,
+  before: Snapshots<K, State>,
+  after: Snapshots<K, State>,
+  key: K,
+) -> Bool {
+  histories.reaches(before, key)
+    and version_in(after, key) == histories.version(key)
+    and identical(@state_in(after, key), @latest(histories, before, key))
+}

@@ -315,3 +315,39 @@ pub fn a_prepared_batch_lands(
   histories.append(commit)
   decider.apply_batch(edit snapshots, commit)
 }
+
+// After an accepted batch, any key has the history and the snapshot that `handle` gives it when its
+// own commands are sent one by one.
+pub fn each_key_ends_as_if_handled_alone(
+  decider: Tabled,
+  edit histories: Histories<Int, Int>,
+  edit snapshots: Snapshots<Int, Int>,
+  batch: TabledBatch,
+  key: Int,
+) -> Bool {
+  claim succeeds and result
+
+  var history = copy histories.get(key), snapshot = decider.snapshot_of(snapshots, key)
+  spec latest = decider.latest(histories, snapshots, key)
+  spec first_history = history
+  spec first_snapshot = snapshot
+  _ = decider.handle_batch(edit histories, edit snapshots, batch) catch _ { return true }
+  for at, step in batch {
+    invariant history.start == first_history.start
+    invariant history.events
+      == first_history.events + decider.events_alone(latest, key, batch[..at])
+    invariant if (any earlier in 0..at { batch[earlier].key == key }) {
+      snapshot.version == history.version()
+        and snapshot.state == decider.folded(latest, decider.events_alone(latest, key, batch[..at]))
+    } else {
+      snapshot == first_snapshot
+    }
+
+    if step.key != key { continue }
+    spec earlier = decider.events_alone(latest, key, batch[..at])
+    events = decider.handle(edit history, edit snapshot, history.version(), step.command)
+    proof folds_in_parts(decider, latest, earlier + events, earlier.size)
+  }
+
+  history == histories.get(key) and snapshot == decider.snapshot_of(snapshots, key)
+}
