@@ -25,6 +25,31 @@ pub data Party { name: Text, version: Version }
 
 // Withdraws from one account and deposits to another, or does neither. Returns their new snapshots.
 pub fn transfer(payer: Party, payee: Party, cents: Cents) -> Snapshots<Text, Account> {
+  // Both accounts go in one write, which is on condition that they're at the sender's versions.
+  claim Accounts.append.calls.size <= 1
+  claim before Accounts.append(commit) {
+    [payer, payee].all(
+      party => commit.entries.any(
+        entry => entry.key == party.name and entry.expected_version == party.version
+      )
+    )
+  }
+
+  // The sender is told what became of the write.
+  claim every Accounts.append(_) returned answer {
+    match answer {
+      :appended | :cut_short(:appended) => succeeds
+      :conflict(_) | :cut_short(:conflict(_)) => fails StaleKey
+      :duplicate(_) | :cut_short(:duplicate(_)) => fails DuplicateKey
+      :timed_out | :canceled | :malformed => fails StorageError.unconfirmed
+    }
+  }
+
+  claim if succeeds or fails StorageError.unconfirmed { Accounts.append called }
+  claim before Accounts.save_snapshot(_, _) {
+    last Accounts.append returned answer and answer is :appended | :cut_short(:appended)
+  }
+
   batch: [Step<Text, Request>; 2] = [
     Step(payer.name, payer.version, :withdraw(cents)),
     Step(payee.name, payee.version, :deposit(cents)),
