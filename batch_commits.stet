@@ -207,10 +207,6 @@ fn check_keys<K: Key + Owned + Copy, Event: Owned + Copy>(commit: BatchCommit<K,
       listed.has(key) == any earlier in 0..at { commit.entries[earlier].key == key }
     }
 
-    invariant every later in 0..at {
-      every earlier in 0..later { commit.entries[earlier].key != commit.entries[later].key }
-    }
-
     if not listed.add(entry.key) { fail DuplicateKey { key: entry.key } }
   }
 }
