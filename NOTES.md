@@ -22,9 +22,9 @@ None.
     combined to any depth: a command's failure, a test report, a snapshot, a commit, a decision, and
     combined commands, events, rejections and states. So do a batch's steps, commit and failures.
 11. Their text in an ordinary string doesn't change, and nor do the saved forms, as JSON and as
-    bytes. A snapshot, a commit (of a command or a batch), a decision, a combined value or a combined
-    state that's saved by itself records the version of each value in it that's past its first, and
-    of no other.
+    bytes. A snapshot, a commit (of a command or a batch), a decision, a combined value or a
+    combined state that's saved by itself records the version of each value in it that's past its
+    first, and of no other.
     Inside a user's own type, that type alone says whether versions are recorded.
 12. A decider whose types don't print can still be run, combined and tested.
 13. `handle` and `handle_batch` never append an event on which `evolve` panics.

@@ -2,8 +2,9 @@
 
 A Stet package for event-sourced decision logic. You write two pure functions: `decide` says whether
 a command yields events or a rejection, and `evolve` applies an event to a state. The package
-handles commands against a versioned history, takes snapshots, rebuilds state, runs two deciders as
-one, and tests them with given-when-then. It touches no storage, and needs no grants.
+handles commands against a versioned history, or against several at once, takes snapshots, rebuilds
+state, runs two deciders as one, and tests them with given-when-then. It touches no storage, and
+needs no grants.
 
 Add it to your project with `stet add PATH_TO_THIS_FOLDER acme/deciders`, under any scope you like.
 
@@ -55,7 +56,8 @@ test "a seat can be booked again only once it's canceled" {
 the command, and settings as in `decide: decide_with(limits, _, _)`. Events are kept for good, so
 `decide` has to reject anything on which `evolve` would panic.
 
-[demo/main.stet](demo/main.stet) is a program that runs a bank account, alone and combined.
+[demo/main.stet](demo/main.stet) is a program that runs a bank account, alone, combined and in
+transfers that race.
 
 ## Commands and snapshots
 A `Snapshot` is a version and the state at that version. To keep one, copy or save it.
@@ -92,16 +94,121 @@ before you try at a later version.
 A snapshot doesn't record where it came from. Keep it with its own history, and discard it if you
 change `evolve` or `initial`, or restore an older history.
 
+## Many keys, and batches
+One decider, plain, combined or routed, can run many histories, each under a key of your own type.
+A **batch** is a list of steps that lands on all of its keys or on none.
+
+```stet
+import acme/deciders { Decider, Decision, Histories, History, Snapshots, Step }
+
+type Request = deposit(Int) | withdraw(Int)
+type Event = deposited(Int) | withdrawn(Int)
+type Rejection = bad_amount | insufficient_funds(balance: Int)
+
+fn decide(balance: Int, request: Request) -> Decision<Event, Rejection> {
+  match request {
+    :deposit(n) | :withdraw(n) if n <= 0 => :rejected(:bad_amount)
+    :deposit(n) if balance.checked_add(n) is none => :rejected(:bad_amount)
+    :deposit(n) => :accepted([:deposited(n)])
+    :withdraw(n) if n > balance => :rejected(:insufficient_funds(balance))
+    :withdraw(n) => :accepted([:withdrawn(n)])
+  }
+}
+
+fn evolve(edit balance: Int, event: Event) {
+  match event {
+    :deposited(n) => balance += n
+    :withdrawn(n) => balance -= n
+  }
+}
+
+const account = Decider { initial: 0, decide, evolve }
+
+// A step is a key, the version that the sender last saw for it, and a command.
+const transfer: List<Step<Text, Request>> = [
+  Step("ann", 1, :withdraw(30)),
+  Step("bob", 0, :deposit(30)),
+]
+
+fn main() {
+  var histories = Histories<Text, Event>(), snapshots = Snapshots<Text, Int>()
+  histories.put("ann", History.of([:deposited(100)]))
+
+  events = account.handle_batch(edit histories, edit snapshots, transfer)
+  Console.print("{events}")  // [[withdrawn(30)], [deposited(30)]]
+
+  _ = account.handle_batch(edit histories, edit snapshots, transfer) catch problem {
+    Console.print("{problem}")  // step 0, key "ann": expected version 1, but found version 2
+  }
+
+  balance = account.state_of(histories, edit snapshots, "ann")
+  Console.print("{balance} at version {histories.version("ann")}")  // 70 at version 2
+  Console.print("{histories.get("bob").events}")  // [deposited(30)]
+  Console.print("{histories.keys()}")  // ["ann", "bob"]
+}
+
+test "a transfer needs the money" {
+  rich = account.given_keys(Map<Text, List<Event>>.of_pairs([("ann", [:deposited(100)])]))
+  expect rich.when(transfer).then([[:withdrawn(30)], [:deposited(30)]]) succeeds
+
+  poor = account.given_keys(Map<Text, List<Event>>.of_pairs([("ann", [:deposited(20)])]))
+  expect poor.when(transfer).then_rejected(0, :insufficient_funds(20)) succeeds
+}
+```
+
+- Steps are numbered from 0, and decided in order. A key may come up again, and that step sees the
+  state after the batch's earlier events for it. It still carries the version from before the batch.
+- Every version is checked before anything is decided. A step that's accepted with no events has its
+  version checked too, also at the write, so a batch can depend on a key that it doesn't change.
+- After a failure no history has changed, and no snapshot holds any of the batch's events.
+- A batch costs only the keys that it names, and their events since their snapshots. It copies a
+  used key's state only if it names that key again, and then just once.
+
+`Histories` has `get(key)` for a key's `History`, `version(key)`, and `keys()` for those that have
+events. `Snapshots` is a plain `Map` from a key to its `Snapshot`. An unused key is at version 0
+with the initial state. To start a key from a snapshot, put that in the map, and call
+`histories.put(key, History.after(version, events))`, which replaces any history that the key had.
+
+| A decider's call | What it does | Fails with |
+|-|-|-|
+| `handle_batch(edit histories, edit snapshots, batch)` | Resumes, decides, appends and returns each step's events | `StaleStep`, `OutOfRangeStep`, `RejectedStep` |
+| `state_of(histories, edit snapshots, key)` | Resumes a key, and returns a copy of its state | `OutOfRangeKey` |
+| `snapshot_of(snapshots, key)` | Returns a copy of a key's snapshot as it stands, or `start()` | |
+| `resume_key(edit snapshots, key, history)` | Applies a key's events since its snapshot | `OutOfRangeKey` |
+| `prepare_batch(snapshots, batch)` | Decides, and returns a `Prepared` with the `commit` to write and each step's `events` | `StaleStep`, `RejectedStep` |
+| `apply_batch(edit snapshots, commit)` | Brings all of the snapshots past a commit that was written, or none | `DuplicateKey`, `StaleKey` |
+
+Each failure has the `key`, and those that end in `Step` have the first `step` at fault. They also
+have the `expected` and `actual` versions, the `reason`, or the `OutOfRange` as `problem`. As with
+`Rejected`, a function can pass on these failures for only one type of key and of rejection.
+
+### Batches on your own storage
+[demo/bank.stet](demo/bank.stet) shows these steps in a transfer, with writers who race.
+
+1. For each key that the batch names, load its snapshot if it has one, and call `resume_key` with
+   the events since. A key that you don't load counts as unused.
+2. Call `prepare_batch`. Its `BatchCommit` has `entries`, with one `KeyCommit` for each key in order
+   of first mention: the `key`, its `expected_version`, and all of its `events` in order.
+3. **In one atomic step,** check every entry's version, even if it has no events, and append all of
+   the events. Refuse a commit that lists a key twice. `Histories.append` is the model to follow,
+   and fails with `DuplicateKey`, or with `StaleKey` for the first stale key.
+4. If that worked, call `apply_batch`.
+
+In a database, nobody may write to any of those keys between the check and the end of the
+transaction. A unique index on the key and the version isn't enough, since an entry with no events
+inserts no row. What's said above of old snapshots and unanswered writes holds here too.
+
 ## Saving
-`Snapshot`, `Commit`, `Decision`, `Either` and `Pair` can be written as JSON, as bytes or in another
-format if your types can. Saved by themselves as JSON or bytes, they record the `version` of each of
-your values that's past its first. So if you give an event or a state an `upgrade`, old values get
-it and new ones don't, at any depth of combining, and inside lists, maps and optionals.
+`Snapshot`, `Commit`, `BatchCommit`, `KeyCommit`, `Decision`, `Either` and `Pair` can be written as
+JSON, as bytes or in another format if your types can. Saved by themselves as JSON or bytes, they
+record the `version` of each of your values that's past its first. So if you give an event, a state
+or a key an `upgrade`, old values get it and new ones don't, at any depth of combining, and inside
+lists, maps and optionals.
 
     {"left":{"amount":3}}                       a first-version payment, in dollars
     {"left":{"stet_version":2,"amount":300}}    the same payment at version 2, in cents
 
-These five count as saved types whatever they hold, so **run `stet accept` before a release** of a
+These all count as saved types whatever they hold, so **run `stet accept` before a release** of a
 program that reads one by itself, and commit saved/. Stet then checks changes to your types in them.
 
 Inside a type of your own, it's that type's line that counts. Say `is_saved = true` there, or no
@@ -110,15 +217,16 @@ versions are recorded and no upgrade runs.
 Stet reports `old-bytes` in two cases where nothing is wrong. In both, run `stet accept` with the
 `:same` words that the errors give.
 
-- You add an `upgrade` to a type inside one of these five, and Stet says that some code "can see how
+- You add an `upgrade` to a type inside one of these, and Stet says that some code "can see how
   a type or a function is declared". That's this package's printing.
 - You ran `stet accept` with a copy of this package that had no printing.stet.
 
 ### If you saved with an earlier copy
 **A value with no recorded version is read as a first-version value,** as it is by itself. Earlier
-copies of this package recorded no versions in these five, so 300 cents that one saved at version 2
-would be upgraded again, and read as 30000. Nothing can tell such data from first-version data.
-First-version values need nothing done, and nor does anything inside a saved record of your own.
+copies of this package recorded no versions in a `Snapshot`, `Commit`, `Decision`, `Either` or
+`Pair`, so 300 cents that one saved at version 2 would be upgraded again, and read as 30000. Nothing
+can tell such data from first-version data. First-version values need nothing done, and nor does
+anything inside a saved record of your own.
 
 If you have such data, do this **before you take this copy:**
 
@@ -138,7 +246,7 @@ If you have such data, do this **before you take this copy:**
    errors give. That deletes none of your data. Stet only reports this for types that are already in
    saved/, so don't count on being warned.
 
-The same rule holds for one of the five that you send by itself, as in a request, and for a list, a
+The same rule holds for one of those that you send by itself, as in a request, and for a list, a
 map, a tuple or a stand-in that has one. To go on sending it with no versions, wrap it in a
 `distinct` type whose line doesn't say `is_saved`.
 
@@ -163,9 +271,20 @@ outcome fails with a `Mismatch`, whose fields the test runner prints. If your ty
       expected: accepted([booked(9)])
       actual:   accepted([booked(8)])
 
+For a batch, `given_keys(events).when(batch)` takes a map of each key's events. It's followed by
+`then(events)`, with a list for each step, or by `then_rejected(step, reason)`. A step's version has
+to be the number of events given for its key. A `BatchMismatch` names the first step that differs:
+
+    step 1, key "bob": the event at index 0 is wrong
+      given:    Map { "ann": [deposited(100)] }
+      when:     [Step { key: "ann", expected_version: 1, command: withdraw(30) }, Step { key: "bob", expected_version: 0, command: deposit(30) }]
+      expected: accepted([deposited(31)])
+      actual:   accepted([deposited(30)])
+
 ## Printing
 A command's failure, a `Mismatch`, a `Snapshot`, a `Commit`, a `Decision`, an `Either` and a `Pair`
-each print whenever your types in them do, at any depth of combining.
+each print whenever your types in them do, at any depth of combining. So do a batch's steps, commit,
+failures and test report.
 
     the command was rejected: left(right("negative"))
     Snapshot { version: 2, state: Pair { left: Set { 7 }, right: 5 } }
@@ -204,6 +323,24 @@ several calls.
   `Mismatch` holds the true scenario, state and outcome, and names the first difference. That
   it doesn't pass when `handle` would panic is only tested.
 
+For batches, with Ints as keys:
+
+- `handle_batch` changes no history if it fails, and at most brings snapshots up to date. If it
+  succeeds, each key has the history and the snapshot that `handle` would give it for its own
+  commands, sent one by one. A key that it doesn't name is left as it was, either way.
+- It's stale exactly when some step's version isn't its key's. It succeeds unless it's stale, a
+  key's events don't reach its snapshot, or `decide` rejects a step. A failure names the first such
+  step and its key, with the right versions or reason. No history gets an event on which `evolve`
+  panics.
+- `prepare_batch` decides in the same way from the snapshots. Its commit lists each named key once,
+  and no other, with its version and just its events. That they're in order of first mention is only
+  tested.
+- `Histories.append` and `apply_batch` take a commit exactly when it lists no key twice and all of
+  its versions are current. Each key then gains just its own events. Otherwise nothing changes, and
+  a `StaleKey` names the first stale key.
+- Of two commits that were current together, the second is refused exactly when it names a key that
+  the first gave events.
+
 In the demos:
 
 - [The ledger](demo/ledger.stet) writes at most once for each request, at the sender's version, and
@@ -212,6 +349,10 @@ In the demos:
 - It reports `unreadable` exactly when a read failed, and then has sent no write. A write with no
   answer is `unconfirmed`, and a conflict is `Stale` with the sender's version as `expected`. These
   proofs take storage's answers at their word.
+- [The bank's transfer](demo/bank.stet) sends at most one write, which has both accounts at the
+  sender's versions. It succeeds exactly when storage confirms that write, and only then saves a
+  snapshot. It's `unconfirmed` exactly when the write got no answer. What it reads, and the amounts
+  that it writes, are only tested.
 - [The account](demo/account.stet) accepts nothing that would overdraw it, overflow it, or close it
   with money left, and nothing once it's closed. A deposit or a withdrawal moves just the amount
   that was asked for. That it accepts good requests is only tested.
@@ -219,16 +360,21 @@ In the demos:
 These are only tested:
 
 - Three deciders combined, and the numbers in the `OutOfRange` of `rebuild`, `resume` and `handle`.
+- The test kit for batches, `keys()`, `state_of`, and how a key's version, history and snapshot are
+  looked up, which the claims about batches share with the code. So are the key in a `DuplicateKey`,
+  and the `problem` in a key's or a step's failure.
 - Printing, the wording of reports, the saved forms, and upgrades inside them. These are tested from
   a separate project that has added the package ([test/importer.sh](test/importer.sh)), as are types
   that don't print.
 - The steps for rewriting what an earlier copy saved ([test/earlier_copy.sh](test/earlier_copy.sh)).
-- That a caller can't edit a `History`'s fields ([test/misuse.sh](test/misuse.sh)), and the example
-  at the top of this page ([test/readme.sh](test/readme.sh)).
-- The rest of the demos, including the ledger's writers who race, how often it saves a snapshot, and
-  what it reports for a request that it finds stale or rejected before writing.
+- That a caller can't edit a `History`'s fields ([test/misuse.sh](test/misuse.sh)), and the examples
+  on this page ([test/readme.sh](test/readme.sh)).
+- The rest of the demos, including the writers who race, how often a snapshot is saved, and what's
+  reported for a request that's found stale or rejected before writing.
 - Running time. A million commands on a state that grows to a million entries take under a second,
-  and the same run replays them one at a time ([test/large.stet](test/large.stet)).
+  and the same run replays them one at a time ([test/large.stet](test/large.stet)). So do a million
+  transfers among 100,000 accounts, and a batch of a million steps. A million batches on large
+  states show that none is copied ([test/large_batches.stet](test/large_batches.stet)).
 
 That a version stays within 2^56 is checked at run time. Nothing here can check that your storage's
 write is atomic.

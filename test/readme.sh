@@ -1,6 +1,6 @@
 #!/bin/sh
-# Runs README.md's example as a reader would: in a new project that has added the package. What it
-# prints has to be what the comments on its `Console.print` lines say.
+# Runs README.md's examples as a reader would: in a new project that has added the package. What
+# each prints has to be what the comments on its `Console.print` lines say.
 set -eu
 
 package=$PWD
@@ -8,24 +8,33 @@ project=$(mktemp -d)
 trap 'rm -rf "$project"' EXIT
 
 cp package.stet "$project"
-sed -n '/^```stet$/,/^```$/{/^```/!p;}' README.md > "$project/main.stet"
-
 cd "$project"
-sed -n 's|^ *Console\.print(.*)  // ||p' main.stet > promised.txt
-[ -s promised.txt ] || { echo "README.md has no example that says what it prints" >&2; exit 1; }
-
 stet add "$package" acme/deciders
-stet run main.stet > printed.txt
-diff promised.txt printed.txt
 
-# The report that README.md shows under "Testing a decider" is one of the example's.
-cat > main.tests <<END
+# Takes an example's number, a scenario that fails on it, and the first words of the report that
+# README.md shows for that scenario.
+check_example() {
+  awk -v wanted="$1" '/^```/ { inside = /stet/ && ++seen == wanted; next } inside' \
+    "$package/README.md" > main.stet
+  sed -n 's|^ *Console\.print(.*)  // ||p' main.stet > promised.txt
+  [ -s promised.txt ] || { echo "README.md's example $1 doesn't say what it prints" >&2; exit 1; }
+
+  cat > main.tests <<END
 test "the report is as README.md shows it" {
   var report = ""
-  show.given([:booked(7)]).when(:book(8)).then([:booked(9)]) catch mismatch { report = "{mismatch}" }
+  $2 catch mismatch { report = "{mismatch}" }
   expect report == """
-$(sed -n '/^    the event at index/,/^      actual:/{s/{/\\{/g;p;}' "$package/README.md")
+$(sed -n "/^    $3/,/^      actual:/{s/{/\\\\{/g;p;}" "$package/README.md")
     """
 }
 END
-stet test --thorough main.stet
+
+  stet run main.stet > printed.txt
+  diff promised.txt printed.txt
+  stet test --thorough main.stet
+}
+
+check_example 1 'show.given([:booked(7)]).when(:book(8)).then([:booked(9)])' 'the event at index'
+
+given='account.given_keys(Map<Text, List<Event>>.of_pairs([("ann", [:deposited(100)])]))'
+check_example 2 "$given.when(transfer).then([[:withdrawn(30)], [:deposited(31)]])" 'step 1, key'
