@@ -1,7 +1,12 @@
 # Notes
 
 ## Open questions
-None.
+- **Is it enough that a step at any version is prepared again if it loses a race to write?** Rule 23
+  clashes with rules 3 and 18 in one case: with the caller's own storage, the key gains events after
+  it was loaded and before the commit is written. Writing anyway could overdraw an account or pay a
+  closed one, so rules 3 and 18 win, and storage refuses that commit with `StaleKey`. The caller
+  loads and prepares the same batch again, and needs nothing new from the sender. Skipping that would
+  take a new rule about which commands are safe on a state that `decide` hasn't seen.
 
 ## Rules that must always hold
 1. A command that's rejected, or that carries a stale version, appends nothing.
@@ -37,12 +42,18 @@ None.
     has changed, and no snapshot holds any of the batch's events.
 18. Each key ends up just as if its own accepted commands had been handled alone, in order.
 19. A batch is never made stale by a key that it doesn't name.
-20. Every step's version is checked before any is decided, and again at the write, even for a step
-    with no events. A failure names the first step at fault and its key.
-21. A batch's commit lists each key once, in order of first mention. Writing it, or applying it to
-    snapshots, does all or nothing, and refuses one that lists a key twice.
+20. Every step that gives a number is checked against its key's version from before the batch,
+    whatever else is in the batch, and before any step is decided. A failure names the first step at
+    fault and its key.
+21. A batch's commit lists each key once, in order of first mention, with the version that it was
+    decided at. Writing it, or applying it to snapshots, checks each of those, even for a step with
+    no events or at any version. It does all or nothing, and refuses one that lists a key twice.
 22. A batch costs only the keys that it names and their events since their snapshots. It copies a
     used key's state only if it names that key again.
+23. A step at any version is decided on its key's current state, and isn't refused just because the
+    key has had events that its sender hasn't seen. For a race to write, see the open question.
+24. A program that makes its steps with numbers can build, read and match them as records of a key,
+    a number and a command.
 
 ## Other rules
 - A version that's ahead of the history is stale, just as one that's behind is.
@@ -56,6 +67,8 @@ None.
 - `handle_batch` checks every version, then catches up every snapshot that it names, and then
   decides. So events that don't reach a snapshot are reported ahead of an earlier step's rejection.
   Snapshots that were caught up stay so if it then fails. A stale batch leaves them all alone.
+- A step at any version doesn't make its batch safe to send twice. Only a number for a key that the
+  batch gives events does.
 - A commit that lists a key twice is refused for that, even if it's stale too.
 - A key has events if its version is past 0, even if none of them were loaded. Reading an unused
   key, or naming it in a batch that gives it no events, stores nothing for it.
