@@ -5,12 +5,28 @@
 
 part of deciders
 
+// A version, or the mark of a step at any version. The mark is a number that no history can reach,
+// and not a `none` or another field, since callers read and match steps as records with a number.
+pub type StepVersion = Int where 0 <= it <= any_version
+
+const any_version = max_version + 1
+
 // One command of a batch. The version is the one that the sender last saw for the key, from before
 // the batch, even if an earlier step names the same key.
-pub data Step<K: Owned + Copy, Command> { key: K, expected_version: Version, command: Command }
+pub data Step<K: Owned + Copy, Command> { key: K, expected_version: StepVersion, command: Command }
 
 pub fn Step.new(take key: K, expected_version: Version, take command: Command) -> Step<K, Command> {
   Step { key, expected_version, command }
+}
+
+// A step that's decided on its key's current state, however many events the key has had.
+pub fn Step.at_any_version(take key: K, take command: Command) -> Step<K, Command> {
+  Step { key, expected_version: any_version, command }
+}
+
+// The number that a step gives, or none if it's at any version.
+pub fn Step.version(self) -> Version? {
+  if @expected_version == any_version { none } else { @expected_version }
 }
 
 // An accepted batch that hasn't been written yet: what to write, and each step's events.
@@ -84,8 +100,11 @@ proof fn Decider.folds_in_parts(self, state: State, events: [Event], at: Int) {
   claim identical(@folded(@folded(state, events[..at]), events[at..]), @folded(state, events))
 }
 
-// Checks every step's version, decides the steps in order, and returns what to write. It changes
+// Checks every step's number, decides the steps in order, and returns what to write. It changes
 // nothing. As with `prepare`, the snapshots of the batch's keys should be up to date.
+//
+// The commit has each snapshot's version, even for a step at any version, since its events are only
+// right for the state that they were decided on. If storage finds it stale, load and prepare again.
 pub fn Decider.prepare_batch<Command, Event, State, Rejection, K: Key + Owned + Copy>(
   self,
   snapshots: Snapshots<K, State>,
@@ -177,7 +196,7 @@ pub fn Decider.prepare_batch<Command, Event, State, Rejection, K: Key + Owned + 
     key = step.key
     edit entry = entries.get_or_insert_by(key, () => KeyCommit {
       key,
-      expected_version: step.expected_version,
+      expected_version: step.version() else version_in(snapshots, key),
       events: [],
     })
 
@@ -331,9 +350,10 @@ fn Decider.resume_steps<Command, Event, State, Rejection, K: Key + Owned + Copy>
 fn check_steps<K: Owned + Copy, Command>(batch: [Step<K, Command>], version_of: fn(K) -> Version)
     fails StaleStep<K> {
   for index, step in batch {
+    expected = step.version() else continue
     actual = version_of(step.key)
-    if step.expected_version != actual {
-      fail StaleStep { step: index, key: step.key, expected: step.expected_version, actual }
+    if expected != actual {
+      fail StaleStep { step: index, key: step.key, expected, actual }
     }
   }
 }

@@ -136,12 +136,52 @@ test "a batch evolves no event from before a snapshot, and none of a key that it
     == [[:popped(2)], [:popped(1)]]
 }
 
+test "a step gives its number back, and one at any version has none" {
+  version = each(0, 1, 1 << 56)
+  expect Step(1, version, 'a').version() == version
+  expect Step.at_any_version(1, 'a').version() is none
+}
+
+test "a step at any version is committed at the version that it was decided on" {
+  snapshots = snapshots_of(words([(1, "a"), (2, "bc")]))
+  batch: List<Step<Int, Text>> = [
+    Step.at_any_version(2, "x"),
+    Step.at_any_version(9, "w"),
+    Step.at_any_version(1, ""),
+    Step(2, 2, "y"),
+    Step.at_any_version(2, "z"),
+  ]
+  expect recorder.prepare_batch(snapshots, batch).commit
+    == commit_of([(2, 2, "xyz"), (9, 0, "w"), (1, 1, "")])
+}
+
+test "a wrong number is stale, even between steps at any version for its key" {
+  var histories = words([(1, "ab")]), snapshots = Snapshots<Int, Text>()
+  version = each(0, 1, 3, 1 << 56)
+  expect recorder.handle_batch(edit histories, edit snapshots, [
+    Step.at_any_version(1, each("x", "!")),
+    Step(1, version, each("", "y")),
+    Step.at_any_version(1, "z"),
+  ]) fails StaleStep { step: 1, key: 1, expected, actual: 2 } and expected == version
+  expect histories == words([(1, "ab")]) and snapshots.is_empty()
+}
+
+test "a step at any version isn't decided on a snapshot that's ahead of its key" {
+  var histories = words([(1, each("", "a"))]), snapshots = snapshots_of(words([(1, "ab")]))
+  batch: List<Step<Int, Text>> = [Step.at_any_version(1, "x")]
+  expect recorder.handle_batch(edit histories, edit snapshots, batch) fails OutOfRangeStep {
+    step: 0,
+    key: 1,
+    problem: :snapshot_ahead(2, _),
+  }
+}
+
 type FewKeys = Int where 0 <= it <= 3
 type Plates = List<u8> where it.size <= 2
 type Odds = Int where 0 <= it <= 11
 
-// One step in twelve has a version that's ahead, and one has a version that may be behind.
-data DrawnStep { key: FewKeys, plates: Plates?, odds: Odds }
+// Of the steps with a number, one in twelve is ahead, and one may be behind.
+data DrawnStep { key: FewKeys, plates: Plates?, odds: Odds, is_at_any_version: Bool }
 type DrawnBatch = List<DrawnStep> where it.size <= 5
 
 // `snapshots` picks one of the sets of snapshots that there have been so far.
@@ -153,8 +193,13 @@ type Outcome =
   | rejected(RejectedStep<Int, StackRejection>)
 
 // The slow model: each key's commands are handled alone, on a copy that's kept if all are accepted.
-fn handle_alone(edit logs: List<History<StackEvent>>, batch: [Step<Int, StackCommand>]) -> Outcome {
+fn handle_alone(
+  edit logs: List<History<StackEvent>>,
+  batch: [Step<Int, StackCommand>],
+  drawn: [DrawnStep],
+) -> Outcome {
   for step, Step { key, expected_version, .. } in batch {
+    if drawn[step].is_at_any_version { continue }
     actual = logs[key].version()
     if expected_version != actual {
       return :stale(StaleStep { step, key, expected: expected_version, actual })
@@ -198,6 +243,11 @@ test "each key ends up as if its accepted commands were handled alone, from whic
   var histories = Histories<Int, StackEvent>(), saved = [Snapshots<Int, List<u8>>()].list()
   for round in rounds {
     batch = round.steps.map(step => {
+      command: StackCommand = if step.plates is some(more) { :push(more) } else { :pop }
+      if step.is_at_any_version {
+        return Step<Int, StackCommand>.at_any_version(step.key, command)
+      }
+
       version = logs[step.key].version()
       Step<Int, StackCommand> {
         key: step.key,
@@ -206,7 +256,7 @@ test "each key ends up as if its accepted commands were handled alone, from whic
           11 => version / 2
           else => version
         },
-        command: if step.plates is some(more) { :push(more) } else { :pop },
+        command,
       }
     })
 
@@ -225,7 +275,7 @@ test "each key ends up as if its accepted commands were handled alone, from whic
       }
     }
 
-    expect outcome == handle_alone(edit logs, batch)
+    expect outcome == handle_alone(edit logs, batch, round.steps)
     for key, log in logs {
       expect histories.get(key) == log and histories.keys().has(key) == (log.version() > 0)
 
