@@ -10,6 +10,14 @@ test "a batch with the right outcome passes" {
   expect given.when([]).then([]) succeeds
 }
 
+test "a step at any version needs no count of the given events, but a number beside it does" {
+  batch: List<Step<Int, Text>> = [Step.at_any_version(2, "x"), Step.at_any_version(9, "y")]
+  expect given.when(batch).then([['x'], ['y']]) succeeds
+  expect given.when(batch + [Step.at_any_version(1, "!")]).then_rejected(2, "no shouting") succeeds
+  expect report_on_events(batch + [Step(2, 3, "z")], ["x", "y", "z"])
+    == "step 2, key 2: expected version 3, but found version 2"
+}
+
 // The first line of the report on a test that expects these words of a batch.
 fn report_on_events(batch: List<Step<Int, Text>>, expected: List<Text>) -> Text {
   given.when(batch).then(expected.map(word => word.char_list())) catch mismatch {
@@ -116,7 +124,9 @@ test "a test passes exactly when `handle_batch` gives its outcome, wherever `evo
 ) {
   sim.allow_panics(2)
   current = drawn.map(step => Step(step.key, events.get(step.key)?.size else 0, step.command))
-  batch = each(drawn, current)
+  mixed =
+    current.map(step => if step.key { Step.at_any_version(step.key, step.command) } else { step })
+  batch = each(drawn, current, mixed)
   expected = each(asked_for(batch), asked_for(batch.first_items(1)), other)
   expect passes(events, batch, expected) == (handled(events, batch) == expected)
 }

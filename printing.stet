@@ -47,7 +47,8 @@ Pair<Left: Shown, Right: Shown> is Shown {
 
 Step<K: Shown, C: Shown> is Shown {
   fn text(self) -> Text {
-    "Step \{ key: {part_text(@key)}, expected_version: {@expected_version}, "
+    version = if @version() is some(number) { "{number}" } else { "any" }
+    "Step \{ key: {part_text(@key)}, expected_version: {version}, "
       + "command: {part_text(@command)} }"
   }
 }

@@ -124,6 +124,9 @@ test "steps print as a user's own records do" (key: Text, expected_version: Size
     == "{Step { key, expected_version, command }}"
 }
 
+expect "{deciders.Step<Text, Char>.at_any_version("bob", 'x')}"
+  == `Step { key: "bob", expected_version: any, command: 'x' }`
+
 fn expect_same_text<K: Shown + Owned + Copy, Event: Shown + Owned + Copy>(
   ours: Prepared<K, Event>,
 ) {
