@@ -1,6 +1,6 @@
 import deciders {
-  BatchCommit, BatchMismatch, Histories, History, KeyCommit, RejectedStep, Snapshots, StaleKey,
-  StaleStep, Step, Version,
+  BatchCommit, BatchMismatch, Histories, History, KeyCommit, OutOfRangeStep, RejectedStep, Snapshot,
+  Snapshots, StaleKey, StaleStep, Step, Version,
 }
 
 type Batch = List<Step<Text, Request>>
@@ -148,4 +148,125 @@ test "the test kit judges a transfer" {
     difference: :outcome(:should_be_rejected),
     ..,
   }
+}
+
+test "steps with numbers can be built, read, edited and matched as plain records" {
+  var step = Step<Text, Request> { key: "ann", expected_version: 0, command: :close }
+  step.expected_version += 1
+  Step { key, expected_version, command } = step
+  expect Step(key, expected_version, command) == step and "{expected_version}" == "1"
+
+  versions: List<Version> = ann_pays_bob.map(it => it.expected_version)
+  expect versions == [1, 2]
+}
+
+fn payment(payer: Text, version: Version, payee: Text, cents: Int) -> Batch {
+  [Step(payer, version, :withdraw(cents)), Step.at_any_version(payee, :deposit(cents))]
+}
+
+test "a payment needs only the payer's version, and is stale when it's sent again" {
+  var bank = Bank()
+  batch = payment("ann", 1, "bob", 30)
+  expect bank.handle(batch) == [[:withdrawn(30)], [:deposited(30)]]
+  expect bank.is_at("ann", 2, 70) and bank.is_at("bob", 3, 80)
+  expect bank.handle(batch) fails StaleStep { step: 0, key: "ann", expected: 1, actual: 2 }
+  expect bank.is_at("bob", 3, 80)
+}
+
+const customers: List<Text> = List.filled_by(8, n => "customer {n}")
+
+fn bank_with_customers() -> Bank {
+  var bank = Bank()
+  for name in customers { bank.histories.put(name, History.of([:deposited(100)])) }
+  bank
+}
+
+test "eight customers pay a shop without knowing its version" {
+  var bank = bank_with_customers()
+  for name in customers { expect bank.handle(payment(name, 1, "shop", 10)) succeeds }
+  expect bank.is_at("shop", 8, 80)
+  for name in customers { expect bank.is_at(name, 2, 90) }
+}
+
+test "a step at any version can be rejected, on a used key or an unused one" {
+  var bank = Bank()
+  expect bank.handle(payment("ann", 1, "cy", 30)) fails RejectedStep {
+    step: 1,
+    key: "cy",
+    reason: :already_closed,
+  }
+
+  expect bank.is_at("ann", 1, 100)
+  expect bank.handle([Step.at_any_version("dee", :withdraw(1))]) fails RejectedStep {
+    step: 0,
+    key: "dee",
+    reason: :insufficient_funds(0),
+  }
+
+  expect bank.histories.keys() == ["ann", "bob", "cy"]
+}
+
+test "a number after a step at any version is still the version from before the batch" {
+  var bank = Bank()
+  deposit = Step<Text, Request>.at_any_version("bob", :deposit(10))
+  expect bank.handle([deposit, Step("bob", 3, :withdraw(60))]) fails StaleStep {
+    step: 1,
+    key: "bob",
+    expected: 3,
+    actual: 2,
+  }
+
+  expect bank.handle([deposit, Step("bob", 2, :withdraw(60))]) succeeds
+  expect bank.is_at("bob", 4, 0)
+}
+
+// Brings snapshots up to date with just the events that they lack, as a caller's storage would.
+fn load(storage: Histories<Text, Event>, edit snapshots: Snapshots<Text, Account>, batch: Batch) {
+  for Step { key, .. } in batch {
+    version = account.snapshot_of(snapshots, key).version
+    since = History.after(version, copy storage.get(key).events[version..])
+    account.resume_key(edit snapshots, key, since)
+  }
+}
+
+test "payments are loaded, prepared, written and applied with a caller's own storage" {
+  var bank = Bank { histories: Bank().histories, snapshots: Map() }
+  for batch in [payment("ann", 1, "bob", 30), payment("ann", 2, "bob", 5)] {
+    load(bank.histories, edit bank.snapshots, batch)
+    commit = bank.prepare(batch)
+    bank.histories.append(commit)
+    account.apply_batch(edit bank.snapshots, commit)
+  }
+
+  expect bank.is_at("ann", 3, 65) and bank.is_at("bob", 4, 85)
+}
+
+test "a step at any version fails until its key's events reach its snapshot" {
+  var bank = Bank()
+  _ = bank.snapshots.swap_remove("bob")
+  bank.histories.put("bob", History.after(1, [:deposited(30)]))
+  batch = payment("ann", 1, "bob", 30)
+  expect bank.handle(batch) fails OutOfRangeStep {
+    step: 1,
+    key: "bob",
+    problem: :missing_events(0, 1),
+  }
+
+  expect bank.is_at("ann", 1, 100)
+
+  bank.snapshots["bob"] = Snapshot { version: 1, state: Account { balance: 20 } }
+  expect bank.handle(batch) succeeds
+  expect bank.histories.version("bob") == 3
+  expect bank.snapshots["bob"] == Snapshot { version: 3, state: Account { balance: 80 } }
+}
+
+test "the test kit judges a payment, and its report shows `any`" {
+  paid = account.given_keys(opening).when(payment("ann", 1, "bob", 30))
+  expect paid.then([[:withdrawn(30)], [:deposited(30)]]) succeeds
+
+  var report = ""
+  paid.then([[:withdrawn(30)], [:deposited(31)]]) catch mismatch { report = "{mismatch}" }
+  expect report.lines()[0] == `step 1, key "bob": the event at index 0 is wrong`
+  expect report.contains(`Step { key: "ann", expected_version: 1, command: withdraw(30) }`)
+  expect report.contains(`Step { key: "bob", expected_version: any, command: deposit(30) }`)
 }
