@@ -1,7 +1,8 @@
 import deciders {
-  BatchCommit, BatchMismatch, Histories, History, KeyCommit, OutOfRangeStep, RejectedStep, Snapshot,
-  Snapshots, StaleKey, StaleStep, Step, Version,
+  BatchCommit, BatchMismatch, DuplicateKey, Histories, History, KeyCommit, OutOfRangeStep,
+  RejectedStep, Snapshot, Snapshots, StaleKey, StaleStep, Step, Version,
 }
+import tasks
 
 type Batch = List<Step<Text, Request>>
 
@@ -269,4 +270,80 @@ test "the test kit judges a payment, and its report shows `any`" {
   expect report.lines()[0] == `step 1, key "bob": the event at index 0 is wrong`
   expect report.contains(`Step { key: "ann", expected_version: 1, command: withdraw(30) }`)
   expect report.contains(`Step { key: "bob", expected_version: any, command: deposit(30) }`)
+}
+
+test "a payment that loses a race to write lands once it's prepared again, unless it's rejected" {
+  var bank = Bank()
+  batch = payment("ann", 1, "bob", 30)
+  commit = bank.prepare(batch)
+  rival = each(Event.deposited(5), Event.closed)
+  bank.histories.append(BatchCommit {
+    entries: [KeyCommit { key: "bob", expected_version: 2, events: [rival] }],
+  })
+
+  expect bank.histories.append(commit) fails StaleKey { key: "bob", expected: 2, actual: 3 }
+
+  load(bank.histories, edit bank.snapshots, batch)
+  if rival == :closed {
+    expect bank.prepare(batch) fails RejectedStep { step: 1, reason: :already_closed, .. }
+    expect bank.is_at("ann", 1, 100)
+  } else {
+    again = bank.prepare(batch)
+    bank.histories.append(again)
+    account.apply_batch(edit bank.snapshots, again)
+    expect bank.is_at("ann", 2, 70) and bank.is_at("bob", 4, 85)
+  }
+}
+
+shared port Storage = Stored { contents, append }
+
+type Stored { histories: Histories<Text, Event> }
+
+fn Stored.contents(self) -> Histories<Text, Event> { @histories }
+
+fn Stored.append(edit self, commit: BatchCommit<Text, Event>)
+    fails StaleKey<Text> | DuplicateKey<Text> {
+  @histories.append(commit)
+}
+
+// Prepares a batch again whenever its write is stale. Returns whether it landed.
+fn send(batch: Batch) -> Bool {
+  var snapshots = Snapshots<Text, Account>()
+  loop {
+    load(Storage.contents(), edit snapshots, batch)
+    prepared = account.prepare_batch(snapshots, batch) catch _ { return false }
+    _ = tasks.sleep(1ms)  // The other writers get in here.
+    Storage.append(prepared.commit) catch StaleKey { continue }
+    return true
+  }
+}
+
+// Sends the batches at the same time, and returns how many landed.
+fn Bank.race(edit self, batches: List<Batch>) -> Int {
+  with Storage = Stored { histories: @histories } {
+    landed = simulate(() => tasks.map(batches, batch => send(batch)))
+    @histories = Storage.contents()
+    for batch in batches { load(@histories, edit @snapshots, batch) }
+    landed.count(it => it)
+  }
+}
+
+test "eight customers who pay a shop at the same time all get through" {
+  var bank = bank_with_customers()
+  expect bank.race(customers.map(name => payment(name, 1, "shop", 10))) == 8
+  expect bank.is_at("shop", 8, 80)
+  for name in customers { expect bank.is_at(name, 2, 90) }
+}
+
+test "a payment that races with itself lands once" {
+  var bank = Bank()
+  expect bank.race(List.filled(3, payment("ann", 1, "bob", 30))) == 1
+  expect bank.is_at("ann", 2, 70) and bank.is_at("bob", 3, 80)
+}
+
+test "withdrawals at any version that race can't spend the same money" {
+  var bank = Bank()
+  batch: Batch = [Step.at_any_version("ann", :withdraw(40))]
+  expect bank.race(List.filled(3, batch)) == 2
+  expect bank.is_at("ann", 3, 20)
 }
