@@ -77,6 +77,21 @@ fn book_in_large_states() {
   timer.finish()
 }
 
+fn book_at_any_version() {
+  timer = Timer("a million batches, and then a million steps, at any version", 60s)
+  hall = large_hall()
+  var histories = Histories<Int, Int>(), snapshots = Snapshots<Int, Set<Int>>()
+  for seat in 0..seat_count {
+    _ = hall.handle_batch(edit histories, edit snapshots, [Step.at_any_version(0, seat)])
+    if seat % 100 == 0 { timer.check() }
+  }
+
+  batch = List.filled_by(seat_count, seat => Step.at_any_version(0, seat_count + seat))
+  _ = hall.handle_batch(edit histories, edit snapshots, batch)
+  if histories.version(0) != 2 * seat_count { panic("seats were lost") }
+  timer.finish()
+}
+
 fn name_one_key_in_every_step() {
   timer = Timer("a million steps for one key", 60s)
   var histories = Histories<Int, Int>(), snapshots = Snapshots<Int, Set<Int>>()
@@ -101,5 +116,6 @@ fn main() {
 
   // A function can pass on only one decider's rejections.
   book_in_large_states() catch problem { panic("{problem}") }
+  book_at_any_version() catch problem { panic("{problem}") }
   name_one_key_in_every_step() catch problem { panic("{problem}") }
 }
