@@ -16,17 +16,28 @@ const any_version = max_version + 1
 pub data Step<K: Owned + Copy, Command> { key: K, expected_version: StepVersion, command: Command }
 
 pub fn Step.new(take key: K, expected_version: Version, take command: Command) -> Step<K, Command> {
+  claim result.version() == expected_version
+
   Step { key, expected_version, command }
 }
 
 // A step that's decided on its key's current state, however many events the key has had.
 pub fn Step.at_any_version(take key: K, take command: Command) -> Step<K, Command> {
+  claim result.version() is none
+
   Step { key, expected_version: any_version, command }
 }
 
 // The number that a step gives, or none if it's at any version.
 pub fn Step.version(self) -> Version? {
+  claim result == Version.of(@expected_version)
+
   if @expected_version == any_version { none } else { @expected_version }
+}
+
+// Whether a step gives a number, and it's not this version.
+pub spec fn Step.is_stale_at(self, version: Version) -> Bool {
+  @expected_version <= max_version and @expected_version != version
 }
 
 // An accepted batch that hasn't been written yet: what to write, and each step's events.
@@ -110,10 +121,9 @@ pub fn Decider.prepare_batch<Command, Event, State, Rejection, K: Key + Owned + 
   snapshots: Snapshots<K, State>,
   batch: [Step<K, Command>],
 ) -> Prepared<K, Event> fails StaleStep<K> | RejectedStep<K, Rejection> {
-  claim (fails StaleStep)
-    == any step in batch { step.expected_version != version_in(snapshots, step.key) }
+  claim (fails StaleStep) == any step in batch { step.is_stale_at(version_in(snapshots, step.key)) }
   claim if fails StaleStep { step, key, expected, actual } {
-    batch.find_where(it => it.expected_version != version_in(snapshots, it.key)) == step
+    batch.find_where(it => it.is_stale_at(version_in(snapshots, it.key))) == step
       and key == batch[step].key
       and expected == batch[step].expected_version
       and actual == version_in(snapshots, key)
@@ -156,7 +166,7 @@ pub fn Decider.prepare_batch<Command, Event, State, Rejection, K: Key + Owned + 
   }
 
   check_steps(batch, key => version_in(snapshots, key))
-  prove every step in batch { step.expected_version == version_in(snapshots, step.key) }
+  prove every step in batch { not step.is_stale_at(version_in(snapshots, step.key)) }
 
   var entries = Map<K, KeyCommit<K, Event>>(), drafts = Map<K, Draft<State>>()
   var step_events = List<List<Event>>()
@@ -238,10 +248,10 @@ pub fn Decider.handle_batch<Command, Event, State, Rejection, K: Key + Owned + C
   spec from = old snapshots
 
   // Only the keys that it names can make it stale.
-  spec is_stale = any step in batch { step.expected_version != before.version(step.key) }
+  spec is_stale = any step in batch { step.is_stale_at(before.version(step.key)) }
   claim (fails StaleStep) == is_stale
   claim if fails StaleStep { step, key, expected, actual } {
-    batch.find_where(it => it.expected_version != before.version(it.key)) == step
+    batch.find_where(it => it.is_stale_at(before.version(it.key))) == step
       and key == batch[step].key
       and expected == batch[step].expected_version
       and actual == before.version(key)

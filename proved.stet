@@ -316,6 +316,43 @@ pub fn a_prepared_batch_lands(
   decider.apply_batch(edit snapshots, commit)
 }
 
+// Only the payer's number can make a payment stale, and it always does if it's wrong. That's so
+// whichever step comes first, whatever events the payee has had, and even if the two are one key.
+pub fn only_the_payer_makes_a_payment_stale(
+  decider: Tabled,
+  edit histories: Histories<Int, Int>,
+  edit snapshots: Snapshots<Int, Int>,
+  payer: Int,
+  seen: Version,
+  payee: Int,
+  commands: (Int, Int),
+  is_payer_first: Bool,
+) {
+  claim (fails StaleStep) == (seen != (old histories).version(payer))
+
+  debit = Step(payer, seen, commands.0)
+  credit = Step.at_any_version(payee, commands.1)
+  batch = if is_payer_first { [debit, credit] } else { [credit, debit] }
+  _ = decider.handle_batch(edit histories, edit snapshots, batch)
+}
+
+// However old a writer's snapshots are, no step's events land on a key that has had others since it
+// was decided. So even steps at any version can't spend the same money twice.
+pub fn no_step_lands_on_events_that_decide_missed(
+  decider: Tabled,
+  edit histories: Histories<Int, Int>,
+  snapshots: Snapshots<Int, Int>,
+  batch: TabledBatch,
+) {
+  claim if succeeds {
+    every step in batch {
+      decider.snapshot_of(snapshots, step.key).version == (old histories).version(step.key)
+    }
+  }
+
+  histories.append(decider.prepare_batch(snapshots, batch).commit)
+}
+
 // After an accepted batch, any key has the history and the snapshot that `handle` gives it when its
 // own commands are sent one by one.
 pub fn each_key_ends_as_if_handled_alone(
