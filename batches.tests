@@ -1,3 +1,6 @@
+import sim
+import tasks
+
 test "a commit lists each key once, in order of first mention, with all of its events in order" {
   snapshots = snapshots_of(words([(1, "a"), (2, "bc"), (3, "d")]))
   batch: List<Step<Int, Text>> = [
@@ -140,6 +143,12 @@ test "a step gives its number back, and one at any version has none" {
   version = each(0, 1, 1 << 56)
   expect Step(1, version, 'a').version() == version
   expect Step.at_any_version(1, 'a').version() is none
+}
+
+test "no number that's passed to `Step` stands for any version" {
+  sim.allow_panics(1)
+  number = each(-1, (1 << 56) + 1)
+  expect tasks.isolated(() => Step(1, number, 'a')) fails tasks.StopReport { reason: :panic, .. }
 }
 
 test "a step at any version is committed at the version that it was decided on" {
