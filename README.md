@@ -156,9 +156,10 @@ test "a transfer needs the money" {
 }
 ```
 
+- A step may be [at any version](#a-step-at-any-version), in place of giving a number.
 - Steps are numbered from 0, and decided in order. A key may come up again, and that step sees the
   state after the batch's earlier events for it. It still carries the version from before the batch.
-- Every version is checked before anything is decided. A step that's accepted with no events has its
+- Every number is checked before anything is decided. A step that's accepted with no events has its
   version checked too, also at the write, so a batch can depend on a key that it doesn't change.
 - After a failure no history has changed, and no snapshot holds any of the batch's events.
 - A batch costs only the keys that it names, and their events since their snapshots. It copies a
@@ -197,6 +198,78 @@ have the `expected` and `actual` versions, the `reason`, or the `OutOfRange` as 
 In a database, nobody may write to any of those keys between the check and the end of the
 transaction. A unique index on the key and the version isn't enough, since an entry with no events
 inserts no row. What's said above of old snapshots and unanswered writes holds here too.
+
+### A step at any version
+A payer knows their own account's version, but not the shop's. `Step.at_any_version(key, command)`
+is decided on its key's current state, however many events the key has had.
+
+```stet
+import acme/deciders { Decider, Decision, Histories, History, Snapshots, Step }
+
+type Request = deposit(Int) | withdraw(Int)
+type Event = deposited(Int) | withdrawn(Int)
+type Rejection = bad_amount | insufficient_funds(balance: Int)
+
+fn decide(balance: Int, request: Request) -> Decision<Event, Rejection> {
+  match request {
+    :deposit(n) | :withdraw(n) if n <= 0 => :rejected(:bad_amount)
+    :deposit(n) if balance.checked_add(n) is none => :rejected(:bad_amount)
+    :deposit(n) => :accepted([:deposited(n)])
+    :withdraw(n) if n > balance => :rejected(:insufficient_funds(balance))
+    :withdraw(n) => :accepted([:withdrawn(n)])
+  }
+}
+
+fn evolve(edit balance: Int, event: Event) {
+  match event {
+    :deposited(n) => balance += n
+    :withdrawn(n) => balance -= n
+  }
+}
+
+const account = Decider { initial: 0, decide, evolve }
+
+fn payment(payer: Text, version: Int, cents: Int) -> List<Step<Text, Request>> {
+  [Step(payer, version, :withdraw(cents)), Step.at_any_version("shop", :deposit(cents))]
+}
+
+fn main() {
+  var histories = Histories<Text, Event>(), snapshots = Snapshots<Text, Int>()
+  histories.put("ann", History.of([:deposited(100)]))
+  histories.put("bob", History.of([:deposited(20), :deposited(30)]))
+
+  _ = account.handle_batch(edit histories, edit snapshots, payment("ann", 1, 10))
+  events = account.handle_batch(edit histories, edit snapshots, payment("bob", 2, 5))
+  Console.print("{events}")  // [[withdrawn(5)], [deposited(5)]]
+
+  // The payer's number still stops a payment from landing twice.
+  _ = account.handle_batch(edit histories, edit snapshots, payment("ann", 1, 10)) catch problem {
+    Console.print("{problem}")  // step 0, key "ann": expected version 1, but found version 2
+  }
+
+  balance = account.state_of(histories, edit snapshots, "shop")
+  Console.print("{balance} at version {histories.version("shop")}")  // 15 at version 2
+}
+```
+
+- It works on an unused key too. Like any step, it can be rejected, and fails with `OutOfRangeStep`
+  if the key's events don't reach its snapshot.
+- A batch may mix both kinds, even for one key. A number is still the key's version from before the
+  batch, and a `StaleStep` names the first step whose number is wrong.
+- **A batch that's sent twice can land twice,** unless it has a number for a key that it gives
+  events.
+- `step.version()` is a step's number, or none if it's at any version. Such a step's
+  `expected_version` holds 2^56 + 1, which is no history's version. `Step(…)` panics on that number
+  as on any that isn't a version, so use it and not `Step { … }` for a number from outside.
+
+**On your own storage,** load the key as you would any other. The commit has the version that the
+step was decided at, and storage checks it as usual, or two writers could spend the same money.
+
+- If another writer got in after you loaded, the write fails with `StaleKey`. **Load again, and
+  prepare the same batch again.** You need nothing new from the sender: if one of their numbers is
+  now wrong, `prepare_batch` says so with `StaleStep`.
+- If a write gets no answer, send the same *commit* again. If that's stale, read the new events
+  before you prepare another, since the first may have got there.
 
 ## Saving
 `Snapshot`, `Commit`, `BatchCommit`, `KeyCommit`, `Decision`, `Either` and `Pair` can be written as
@@ -272,14 +345,23 @@ outcome fails with a `Mismatch`, whose fields the test runner prints. If your ty
       actual:   accepted([booked(8)])
 
 For a batch, `given_keys(events).when(batch)` takes a map of each key's events. It's followed by
-`then(events)`, with a list for each step, or by `then_rejected(step, reason)`. A step's version has
-to be the number of events given for its key. A `BatchMismatch` names the first step that differs:
+`then(events)`, with a list for each step, or by `then_rejected(step, reason)`. A step's version, if it
+gives one, has to be the number of events given for its key. A `BatchMismatch` names the first step
+that differs:
 
     step 1, key "bob": the event at index 0 is wrong
       given:    Map { "ann": [deposited(100)] }
       when:     [Step { key: "ann", expected_version: 1, command: withdraw(30) }, Step { key: "bob", expected_version: 0, command: deposit(30) }]
       expected: accepted([deposited(31)])
       actual:   accepted([deposited(30)])
+
+A step at any version shows as `any`, there and wherever else it's printed:
+
+    step 1, key "shop": the event at index 0 is wrong
+      given:    Map { "ann": [deposited(100)] }
+      when:     [Step { key: "ann", expected_version: 1, command: withdraw(10) }, Step { key: "shop", expected_version: any, command: deposit(10) }]
+      expected: accepted([deposited(11)])
+      actual:   accepted([deposited(10)])
 
 ## Printing
 A command's failure, a `Mismatch`, a `Snapshot`, a `Commit`, a `Decision`, an `Either` and a `Pair`
@@ -328,10 +410,10 @@ For batches, with Ints as keys:
 - `handle_batch` changes no history if it fails, and at most brings snapshots up to date. If it
   succeeds, each key has the history and the snapshot that `handle` would give it for its own
   commands, sent one by one. A key that it doesn't name is left as it was, either way.
-- It's stale exactly when some step's version isn't its key's. It succeeds unless it's stale, a
-  key's events don't reach its snapshot, or `decide` rejects a step. A failure names the first such
-  step and its key, with the right versions or reason. No history gets an event on which `evolve`
-  panics.
+- It's stale exactly when some step gives a number that isn't its key's version, and so never for a
+  step at any version. It succeeds unless it's stale, a key's events don't reach its snapshot, or
+  `decide` rejects a step. A failure names the first such step and its key, with the right versions
+  or reason. No history gets an event on which `evolve` panics.
 - `prepare_batch` decides in the same way from the snapshots. Its commit lists each named key once,
   and no other, with its version and just its events. That they're in order of first mention is only
   tested.
@@ -340,6 +422,9 @@ For batches, with Ints as keys:
   a `StaleKey` names the first stale key.
 - Of two commits that were current together, the second is refused exactly when it names a key that
   the first gave events.
+- `Histories.append` refuses a prepared commit if any of its keys isn't at the version that it was
+  decided at, even for a step at any version. That racing payers all get through by preparing again
+  is only tested.
 
 In the demos:
 

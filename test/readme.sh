@@ -37,4 +37,7 @@ END
 check_example 1 'show.given([:booked(7)]).when(:book(8)).then([:booked(9)])' 'the event at index'
 
 given='account.given_keys(Map<Text, List<Event>>.of_pairs([("ann", [:deposited(100)])]))'
-check_example 2 "$given.when(transfer).then([[:withdrawn(30)], [:deposited(31)]])" 'step 1, key'
+check_example 2 "$given.when(transfer).then([[:withdrawn(30)], [:deposited(31)]])" \
+  'step 1, key "bob"'
+check_example 3 "$given.when(payment(\"ann\", 1, 10)).then([[:withdrawn(10)], [:deposited(11)]])" \
+  'step 1, key "shop"'
