@@ -385,10 +385,13 @@ depend on what it decides. Other types run the same generic code, and are tested
 calls that don't panic, unless they say more. [proved.stet](proved.stet) has the laws that span
 several calls.
 
+The proofs take a snapshot that you pass in at its word. Nothing checks that it came from the same
+history and functions, and with one that didn't, commands are decided on the wrong state.
+
 - `handle` appends nothing for a stale or rejected command. For an accepted one it appends exactly
   the events that `decide` gave for the latest state, and earlier events stay as they were.
-- `handle` appends a commit only once `evolve` has taken all of its events, so the history never
-  gets one on which `evolve` panics. With your own storage the write comes first, so there only
+- `handle` and `handle_batch` append events only once `evolve` has taken all of them, so a history
+  never gets one on which `evolve` panics. With your own storage the write comes first, so there only
   `decide` can prevent that.
 - Of two commands that were prepared from one snapshot, a `History` gets the events of at most one.
   If the snapshot was up to date, that's the first one that has any.
@@ -410,10 +413,12 @@ For batches, with Ints as keys:
 - `handle_batch` changes no history if it fails, and at most brings snapshots up to date. If it
   succeeds, each key has the history and the snapshot that `handle` would give it for its own
   commands, sent one by one. A key that it doesn't name is left as it was, either way.
-- It's stale exactly when some step gives a number that isn't its key's version, and so never for a
-  step at any version. It succeeds unless it's stale, a key's events don't reach its snapshot, or
-  `decide` rejects a step. A failure names the first such step and its key, with the right versions
-  or reason. No history gets an event on which `evolve` panics.
+- A batch is stale exactly when some step gives a number that isn't its key's version, and so never
+  for a step at any version. One number escapes the check: `Step { … }` with 2^56 + 1 counts as a
+  step at any version.
+- `handle_batch` fails for just three causes, which it looks for in this order: a step is stale, a
+  key's events don't reach its snapshot, or `decide` rejects a step. The failure names the first step
+  with that cause and its key. A stale step has the right versions, and a rejected one its reason.
 - `prepare_batch` decides in the same way from the snapshots. Its commit lists each named key once,
   and no other, with its version and just its events. That they're in order of first mention is only
   tested.
@@ -436,8 +441,8 @@ In the demos:
   proofs take storage's answers at their word.
 - [The bank's transfer](demo/bank.stet) sends at most one write, which has both accounts at the
   sender's versions. It succeeds exactly when storage confirms that write, and only then saves a
-  snapshot. It's `unconfirmed` exactly when the write got no answer. What it reads, and the amounts
-  that it writes, are only tested.
+  snapshot. It's `unconfirmed` exactly when the write got no answer. What it reads, the amounts that
+  it writes, and what's in the snapshots that it saves and returns, are only tested.
 - [The account](demo/account.stet) accepts nothing that would overdraw it, overflow it, or close it
   with money left, and nothing once it's closed. A deposit or a withdrawal moves just the amount
   that was asked for. That it accepts good requests is only tested.
