@@ -442,7 +442,8 @@ In the demos:
 - [The bank's transfer](demo/bank.stet) sends at most one write, which has both accounts at the
   sender's versions. It succeeds exactly when storage confirms that write, and only then saves a
   snapshot. It's `unconfirmed` exactly when the write got no answer. What it reads, the amounts that
-  it writes, and what's in the snapshots that it saves and returns, are only tested.
+  it writes, and what's in the snapshots that it saves and returns, are only tested. That the
+  payee's snapshot is saved under the payee's name is neither proved nor tested.
 - [The account](demo/account.stet) accepts nothing that would overdraw it, overflow it, or close it
   with money left, and nothing once it's closed. A deposit or a withdrawal moves just the amount
   that was asked for. That it accepts good requests is only tested.
