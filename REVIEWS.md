@@ -67,3 +67,78 @@ README.md or NOTES.md names each of these gaps. Each was tried with the demo's a
   Batches took about the same time, unless they named a key twice. That copies the state, as README.md
   says, and took 29 ms a batch at the larger size.
 - The demo, and the two full-size programs in test/.
+
+## 2027-01-06, at 37f87ff
+A second look at the same code, so the two bugs above still stand. It found two more, and neither
+loses data. Each was run from a separate project that had added the package, with copies of the
+demo's files.
+
+### Bug 3: a failing test shows a step at any version as 72057594037927937
+This is the ticket's case 7, written as README.md writes its tests, and run by `stet test`:
+
+    import acme/deciders { Step }
+    import ./account { account, Event }
+
+    test "a payment" {
+      given = account.given_keys(Map<Text, List<Event>>.of_pairs([
+        ("ann", [:deposited(100)]),
+        ("bob", [:deposited(20), :deposited(30)]),
+        ("cy", [:closed]),
+      ]))
+      trial = given.when([Step("ann", 1, :withdraw(30)), Step.at_any_version("bob", :deposit(30))])
+      expect trial.then([[:withdrawn(30)], [:deposited(31)]]) succeeds
+    }
+
+**Right answer:** the test fails, and bob's step shows `expected_version: any`. The ticket asks for
+that "also in a test's report", and README.md says that it shows as `any` in the report "and wherever
+else it's printed".
+
+**What happened:** the test fails with a report that has `{ key: "bob", expected_version:
+72057594037927937, …`, which reads as a corrupt version that the test never gave. A plain call of
+`then`, with no `expect`, shows the same, and so does a failing `expect` that compares two steps. In
+a test, `any` only appears if you catch the mismatch and put it in a string yourself.
+
+### Bug 4: the demo's storage misreads an account that starts from a snapshot
+Start bob as README.md says to start a key, with `Snapshot { version: 1, state: Account { balance:
+20 } }` and `histories.put("bob", History.after(1, [:deposited(30)]))`. "ann" has deposited 100. Under
+`MemoryAccounts { histories, snapshots }`, `transfer` 30 from ann at version 1 to bob at version 2.
+
+**Right answer:** it lands, and bob is at version 3 with 80. Both versions are current.
+
+**What happened:** `step 1, key "bob": expected version 2, but found version 1`. Sent again with 1, it
+gets `key "bob": expected version 1, but found version 2`, so bob can't be paid at either. With
+`History.after(1, [])` and version 1, it panics with "The range is out of bounds". The demo's own
+`main` only uses whole histories, so this reaches just those who use or copy demo/bank.stet.
+
+### For the owner to decide
+README.md names each of these gaps, and earlier tickets settled the last two. Each was tried.
+
+- **A record of your own with no `is_saved` skips the upgrade.** `data Row is Json { event:
+  Either<Payment, Text> }` reads an old $3 as 3 cents, with no warning. By itself, that event reads
+  as 300.
+- **Adding a third decider changes whose the stored events are.** `{"right":70}` was the second
+  decider's, and then reads as the third's if their events have the same type. `stet check` refuses
+  the change if you ran `stet accept` before. README.md only says that the events nest, and gives no
+  way to convert them.
+- **A current value with no recorded version is upgraded again.** `{"left":{"amount":300}}`, as an
+  earlier copy or another program would write 300 cents, reads as 30000.
+- **Your own storage can take an event on which `evolve` panics.** A `u8` total of 200 was given 100
+  by `prepare` and `append`, and that history can no longer be rebuilt.
+
+### Tried, with nothing wrong
+- A single history against a separate model, for 4,000 generated runs. The decider was combined and
+  routed, with histories cut short, snapshots behind, stale versions and the test kit.
+- Optionals and `()` as keys, commands, events and rejections, an optional state, and commands that
+  borrow text or come from the history or state that's being edited.
+- Those cases, and the importer's tests of accounts and the theater, as JavaScript and as Wasm. The
+  three tests that race don't run there.
+- Printing 28 kinds of type inside a snapshot, a commit, a combined value and a rejection. Each
+  printed exactly when it does by itself. A chain of 24 combined deciders built and ran in a second.
+- Upgrades in JSON through tagged and untagged variants, `Flat`, `AsText`, `json.Unknown`, `Box`, a
+  stand-in and the keys of `Snapshots`. A version from the future and a commit whose bytes were cut
+  short were refused.
+- `stet accept` followed by a renamed case, field or key field, or by swapped sides, was always
+  caught. Moving to this copy from four earlier ones left first-version data's JSON and bytes the same.
+- `handle`, and preparing and applying a command or a batch, took about as long with states, settings
+  and histories of a million as of 10. Batches of 300,000 steps took under 0.3 s, with number, tuple
+  or text keys, and in the test kit.
