@@ -1,12 +1,7 @@
 # Notes
 
 ## Open questions
-- **Is it enough that a step at any version is prepared again if it loses a race to write?** Rule 23
-  clashes with rules 3 and 18 in one case: with the caller's own storage, the key gains events after
-  it was loaded and before the commit is written. Writing anyway could overdraw an account or pay a
-  closed one, so rules 3 and 18 win, and storage refuses that commit with `StaleKey`. The caller
-  loads and prepares the same batch again, and needs nothing new from the sender. Skipping that would
-  take a new rule about which commands are safe on a state that `decide` hasn't seen.
+None.
 
 ## Rules that must always hold
 1. A command that's rejected, or that carries a stale version, appends nothing.
@@ -51,7 +46,8 @@
 22. A batch costs only the keys that it names and their events since their snapshots. It copies a
     used key's state only if it names that key again.
 23. A step at any version is decided on its key's current state, and isn't refused just because the
-    key has had events that its sender hasn't seen. For a race to write, see the open question.
+    key has had events that its sender hasn't seen. If it loses a race to write, rules 3 and 18
+    win: storage refuses the commit, and the caller loads and prepares the same batch again.
 24. A program that makes its steps with numbers can build, read and match them as records of a key,
     a number and a command.
 
