@@ -2,6 +2,7 @@ import deciders {
   BatchCommit, BatchMismatch, DuplicateKey, Histories, History, KeyCommit, OutOfRangeStep,
   RejectedStep, Snapshot, Snapshots, StaleKey, StaleStep, Step, Version,
 }
+import sim
 import tasks
 
 type Batch = List<Step<Text, Request>>
@@ -159,6 +160,33 @@ test "steps with numbers can be built, read, edited and matched as plain records
 
   versions: List<Version> = ann_pays_bob.map(it => it.expected_version)
   expect versions == [1, 2]
+}
+
+// Ann's withdrawal, built from its three fields with a number that a sender wrote.
+fn withdrawal_at(sent: Str) -> Batch {
+  number = sent.to_int() else panic("expected a number")
+  [Step { key: "ann", expected_version: number, command: :withdraw(30) }]
+}
+
+test "a sender's number that isn't a version panics before there's a batch to handle" {
+  sim.allow_panics(1)
+  sent = each("72057594037927937", "72057594037927938", "-1")
+  expect tasks.isolated(() => withdrawal_at(sent)) fails tasks.StopReport { reason: :panic, .. }
+}
+
+test "a sender's number that's a version lands only if it's the key's" {
+  var bank = Bank()
+  wrong = each(0, 72057594037927936)
+  expect bank.handle(withdrawal_at("{wrong}")) fails StaleStep {
+    step: 0,
+    key: "ann",
+    expected,
+    actual: 1,
+  } and expected == wrong
+
+  expect bank.is_at("ann", 1, 100)
+  expect bank.handle(withdrawal_at("1")) succeeds
+  expect bank.is_at("ann", 2, 70)
 }
 
 fn payment(payer: Text, version: Version, payee: Text, cents: Int) -> Batch {
