@@ -1,0 +1,52 @@
+#!/bin/sh
+# Checks that a program that only makes steps with numbers can use those as ordinary versions. It's a
+# separate project, since that's where a caller's code is proved and its steps are generated.
+set -eu
+
+package=$PWD
+project=$(mktemp -d)
+trap 'rm -rf "$project"' EXIT
+
+cp package.stet "$project"
+cd "$project"
+stet add "$package" acme/deciders
+
+cat > main.stet <<'END'
+import acme/deciders { Step, Version }
+
+fn show(seen: Map<Text, Version>) { Console.print("{seen}") }
+
+fn main() {
+  batch: List<Step<Text, Int>> = [Step("ann", 1, 30), Step("bob", 2, 30)]
+  seen = Map.of(batch, step => (step.key, step.expected_version))
+  show(seen)
+}
+END
+
+cat > main.tests <<'END'
+fn bump(edit version: Version) { version += 1 }
+
+test "a step's number can be edited in place as a version" {
+  var step = Step<Text, Int>("ann", 1, 30)
+  bump(edit step.expected_version)
+  expect step.expected_version == 2 and step.version() == 2
+}
+
+test "a generated step's number can go in another step" (step: Step<Text, Int>) {
+  moved = Step("t/{step.key}", step.expected_version, step.command)
+  expect moved.expected_version == step.expected_version
+}
+END
+
+cat > careful.stet <<'END'
+must not panic
+
+import acme/deciders { Step, Version }
+
+pub fn seen(step: Step<Text, Int>) -> Version { step.expected_version }
+END
+
+stet run main.stet > printed.txt
+echo 'Map { "ann": 1, "bob": 2 }' | diff - printed.txt
+stet test --thorough main.stet
+stet prove careful.stet
