@@ -36,6 +36,12 @@ test "a generated step's number can go in another step" (step: Step<Text, Int>) 
   moved = Step("t/{step.key}", step.expected_version, step.command)
   expect moved.expected_version == step.expected_version
 }
+
+test "a program that asks for no step at any version is given none" (step: Step<Text, Int>) {
+  expect step.version() == step.expected_version
+  expect step == Step(step.key, step.expected_version, step.command)
+  expect Set.of([step]).has(Step(step.key, step.expected_version, step.command))
+}
 END
 
 cat > careful.stet <<'END'
@@ -44,6 +50,13 @@ must not panic
 import acme/deciders { Step, Version }
 
 pub fn seen(step: Step<Text, Int>) -> Version { step.expected_version }
+
+// Any step's number is a version, and any version can be a step's number.
+pub fn exchange(edit step: Step<Text, Int>, edit version: Version) {
+  claim version == old step.expected_version and step.expected_version == old version
+
+  swap(edit step.expected_version, edit version)
+}
 END
 
 stet run main.stet > printed.txt
