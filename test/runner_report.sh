@@ -1,0 +1,50 @@
+#!/bin/sh
+# Reads what the test runner says of a caller's failing test. The runner prints a value's fields, and
+# not its text in a string, so no test inside Stet can see this.
+set -eu
+
+package=$PWD
+project=$(mktemp -d)
+trap 'rm -rf "$project"' EXIT
+
+cp package.stet "$project"
+sed 's|^import deciders|import acme/deciders|' demo/account.stet > "$project/account.stet"
+cd "$project"
+stet add "$package" acme/deciders
+
+refuse() {
+  echo "$1" >&2
+  cat report.txt >&2
+  exit 1
+}
+
+# Runs a test that fails at this line, and checks how its report shows Ann's step and Bob's.
+check_report() {
+  cat > payment.stet <<END
+import acme/deciders { Step }
+import ./account { Event, Request, account }
+
+const given = account.given_keys(Map<Text, List<Event>>.of_pairs([
+  ("ann", [:deposited(100)]),
+  ("bob", [:deposited(20), :deposited(30)]),
+]))
+
+const ann = Step<Text, Request>("ann", 1, :withdraw(30))
+const bob = Step<Text, Request>.at_any_version("bob", :deposit(30))
+
+test "a payment" {
+  $1
+}
+END
+  if stet test payment.stet > report.txt 2>&1; then refuse "Expected a failure for: $1"; fi
+
+  # The runner cuts a long value short, and names a file that has all of it.
+  whole=$(sed -n 's/^ *whole values: //p' report.txt)
+  if [ -n "$whole" ]; then cat "$whole" >> report.txt; fi
+
+  if grep -q 72057594037927937 report.txt; then refuse "A number that no test gave, for: $1"; fi
+  grep -q 'key: "ann"[^}]*expected_version: 1,' report.txt || refuse "No number for Ann, for: $1"
+  grep -q 'key: "bob"[^}]*any' report.txt || refuse "No mark on Bob's step, for: $1"
+}
+
+check_report 'expect given.when([ann, bob]).then([[:withdrawn(30)], [:deposited(31)]]) succeeds'
