@@ -48,3 +48,7 @@ END
 }
 
 check_report 'expect given.when([ann, bob]).then([[:withdrawn(30)], [:deposited(31)]]) succeeds'
+check_report 'given.when([ann, bob]).then([[:withdrawn(30)], [:deposited(31)]])'
+check_report 'given.when([bob, ann]).then_rejected(0, :already_closed)'
+check_report 'expect ann == bob'
+check_report 'expect [ann, bob].list().is_empty()'
