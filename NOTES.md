@@ -48,8 +48,10 @@ None.
 23. A step at any version is decided on its key's current state, and isn't refused just because the
     key has had events that its sender hasn't seen. If it loses a race to write, rules 3 and 18
     win: storage refuses the commit, and the caller loads and prepares the same batch again.
-24. A program that makes its steps with numbers can build, read and match them as records of a key,
-    a number and a command.
+24. A program that makes its steps with numbers can build, read, edit and match them as records of a
+    key, a `Version` and a command, except that a pattern has to end in `..`.
+25. A step is at any version only if its maker asked for that. No number stands for it, and one that
+    isn't a version panics before anything changes, however the step is built.
 
 ## Other rules
 - A version that's ahead of the history is stale, just as one that's behind is.

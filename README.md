@@ -157,6 +157,10 @@ test "a transfer needs the money" {
 ```
 
 - A step may be [at any version](#a-step-at-any-version), in place of giving a number.
+- You can also build a step as `Step { key, expected_version, command }`. Its number is an ordinary
+  `Version`, so one below 0 or past 2^56 panics, however it gets there.
+- **A pattern has to end in `..`,** as in `Step { key, expected_version, command, .. }`. Earlier
+  copies didn't need that, and Stet reports `fields-left` wherever you have to add it.
 - Steps are numbered from 0, and decided in order. A key may come up again, and that step sees the
   state after the batch's earlier events for it. It still carries the version from before the batch.
 - Every number is checked before anything is decided. A step that's accepted with no events has its
@@ -258,9 +262,12 @@ fn main() {
   batch, and a `StaleStep` names the first step whose number is wrong.
 - **A batch that's sent twice can land twice,** unless it has a number for a key that it gives
   events.
+- No number stands for any version. Such a step has a mark in a fourth field, `any_version`, which
+  only `Step.at_any_version` makes. So Stet never generates one for your tests, and notes that.
 - `step.version()` is a step's number, or none if it's at any version. Such a step's
-  `expected_version` holds 2^56 + 1, which is no history's version. `Step(…)` panics on that number
-  as on any that isn't a version, so use it and not `Step { … }` for a number from outside.
+  `expected_version` reads as 0, and a batch ignores it. **Setting it leaves the step at any
+  version,** as does `Step { ..step, expected_version: 3 }`. To have a number checked, make a new
+  step with `Step(step.key, number, step.command)`.
 
 **On your own storage,** load the key as you would any other. The commit has the version that the
 step was decided at, and storage checks it as usual, or two writers could spend the same money.
@@ -347,7 +354,7 @@ outcome fails with a `Mismatch`, whose fields the test runner prints. If your ty
 For a batch, `given_keys(events).when(batch)` takes a map of each key's events. It's followed by
 `then(events)`, with a list for each step, or by `then_rejected(step, reason)`. A step's version, if it
 gives one, has to be the number of events given for its key. A `BatchMismatch` names the first step
-that differs:
+that differs. In a string, it reads:
 
     step 1, key "bob": the event at index 0 is wrong
       given:    Map { "ann": [deposited(100)] }
@@ -355,13 +362,20 @@ that differs:
       expected: accepted([deposited(31)])
       actual:   accepted([deposited(30)])
 
-A step at any version shows as `any`, there and wherever else it's printed:
+A step at any version shows as `any`, there and in any other string:
 
     step 1, key "shop": the event at index 0 is wrong
       given:    Map { "ann": [deposited(100)] }
       when:     [Step { key: "ann", expected_version: 1, command: withdraw(10) }, Step { key: "shop", expected_version: any, command: deposit(10) }]
       expected: accepted([deposited(11)])
       actual:   accepted([deposited(10)])
+
+The test runner's own report prints a step's fields instead. One at any version has
+`any_version: some(…)`, and the 0 after that means nothing. If the runner cuts a long report short,
+it names a file that has the whole of it.
+
+    deciders.Step<Text, Request> { key: "ann", any_version: none, expected_version: 1, command: withdraw(30) }
+    deciders.Step<Text, Request> { key: "bob", any_version: some(AnyVersion {  }), expected_version: 0, command: deposit(30) }
 
 ## Printing
 A command's failure, a `Mismatch`, a `Snapshot`, a `Commit`, a `Decision`, an `Either` and a `Pair`
@@ -414,8 +428,8 @@ For batches, with Ints as keys:
   succeeds, each key has the history and the snapshot that `handle` would give it for its own
   commands, sent one by one. A key that it doesn't name is left as it was, either way.
 - A batch is stale exactly when some step gives a number that isn't its key's version, and so never
-  for a step at any version. One number escapes the check: `Step { … }` with 2^56 + 1 counts as a
-  step at any version.
+  for a step at any version. No number escapes the check, whether it's passed to `Step(…)`, written
+  in `Step { … }`, or set in a step that gave another.
 - `handle_batch` fails for just three causes, which it looks for in this order: a step is stale, a
   key's events don't reach its snapshot, or `decide` rejects a step. The failure names the first step
   with that cause and its key. A stale step has the right versions, and a rejected one its reason.
@@ -458,6 +472,9 @@ These are only tested:
   a separate project that has added the package ([test/importer.sh](test/importer.sh)), as are types
   that don't print.
 - The steps for rewriting what an earlier copy saved ([test/earlier_copy.sh](test/earlier_copy.sh)).
+- That a caller can use a step's number as any other version
+  ([test/numbered_steps.sh](test/numbered_steps.sh)), and how the test runner shows a step
+  ([test/runner_report.sh](test/runner_report.sh)).
 - That a caller can't edit a `History`'s fields ([test/misuse.sh](test/misuse.sh)), and the examples
   on this page ([test/readme.sh](test/readme.sh)).
 - The rest of the demos, including the writers who race, how often a snapshot is saved, and what's

@@ -5,15 +5,22 @@
 
 part of deciders
 
-// A version, or the mark of a step at any version. The mark is a number that no history can reach,
-// and not a `none` or another field, since callers read and match steps as records with a number.
-pub type StepVersion = Int where 0 <= it <= any_version
+// The mark of a step at any version. Only this package can make one. If it were a Bool, a caller's
+// tests would draw such steps without having asked for them.
+pub type AnyVersion {}
 
-const any_version = max_version + 1
+AnyVersion is Equal
 
-// One command of a batch. The version is the one that the sender last saw for the key, from before
-// the batch, even if an earlier step names the same key.
-pub data Step<K: Owned + Copy, Command> { key: K, expected_version: StepVersion, command: Command }
+// One command of a batch.
+pub data Step<K: Owned + Copy, Command> {
+  key: K,
+  // This comes before the number, so that a test's report that's cut short can't show just that.
+  any_version: AnyVersion? = none,
+  // The version that the sender last saw for the key, from before the batch, even if an earlier
+  // step names the same key. It means nothing in a step at any version.
+  expected_version: Version,
+  command: Command,
+}
 
 pub fn Step.new(take key: K, expected_version: Version, take command: Command) -> Step<K, Command> {
   claim result.version() == expected_version
@@ -25,19 +32,19 @@ pub fn Step.new(take key: K, expected_version: Version, take command: Command) -
 pub fn Step.at_any_version(take key: K, take command: Command) -> Step<K, Command> {
   claim result.version() is none
 
-  Step { key, expected_version: any_version, command }
+  Step { key, any_version: AnyVersion {}, expected_version: 0, command }
 }
 
 // The number that a step gives, or none if it's at any version.
 pub fn Step.version(self) -> Version? {
-  claim result == Version.of(@expected_version)
+  claim if @any_version is none { result == @expected_version } else { result is none }
 
-  if @expected_version == any_version { none } else { @expected_version }
+  if @any_version is none { @expected_version } else { none }
 }
 
 // Whether a step gives a number, and it's not this version.
 pub spec fn Step.is_stale_at(self, version: Version) -> Bool {
-  @expected_version <= max_version and @expected_version != version
+  @any_version is none and @expected_version != version
 }
 
 // An accepted batch that hasn't been written yet: what to write, and each step's events.

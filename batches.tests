@@ -151,6 +151,18 @@ test "no number that's passed to `Step` stands for any version" {
   expect tasks.isolated(() => Step(1, number, 'a')) fails tasks.StopReport { reason: :panic, .. }
 }
 
+test "a step at any version reads as 0, and stays at any version whatever its number is set to" (
+  number: Version,
+) {
+  var step = Step<Int, Text>.at_any_version(1, "x")
+  expect step.expected_version == 0 and step != Step(1, 0, "x")
+
+  step.expected_version = number
+  expect step.version() is none
+  expect recorder.prepare_batch(snapshots_of(words([(1, "ab")])), [step]).commit
+    == commit_of([(1, 2, "x")])
+}
+
 test "a step at any version is committed at the version that it was decided on" {
   snapshots = snapshots_of(words([(1, "a"), (2, "bc")]))
   batch: List<Step<Int, Text>> = [

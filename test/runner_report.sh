@@ -52,3 +52,8 @@ check_report 'given.when([ann, bob]).then([[:withdrawn(30)], [:deposited(31)]])'
 check_report 'given.when([bob, ann]).then_rejected(0, :already_closed)'
 check_report 'expect ann == bob'
 check_report 'expect [ann, bob].list().is_empty()'
+
+# That report has both steps as README.md shows them.
+sed -n 's/^    \(deciders\.Step<\)/\1/p' "$package/README.md" > promised.txt
+grep -oFf promised.txt report.txt | diff promised.txt - && [ -s promised.txt ] ||
+  refuse "README.md shows other steps"

@@ -155,7 +155,7 @@ test "the test kit judges a transfer" {
 test "steps with numbers can be built, read, edited and matched as plain records" {
   var step = Step<Text, Request> { key: "ann", expected_version: 0, command: :close }
   step.expected_version += 1
-  Step { key, expected_version, command } = step
+  Step { key, expected_version, command, .. } = step
   expect Step(key, expected_version, command) == step and "{expected_version}" == "1"
 
   versions: List<Version> = ann_pays_bob.map(it => it.expected_version)
