@@ -56,6 +56,47 @@ test "an account that can't be read isn't taken for an unused one" {
   expect Accounts.append never called
 }
 
+// Gives Bob a history of just these events, which follow version 1.
+fn start_bob_from(saved: Snapshot<Account>?, events: List<Event>) {
+  if saved is some(snapshot) { Accounts.snapshots["bob"] = snapshot }
+  Accounts.histories.put("bob", History.after(1, events))
+}
+
+fn holding(balance: Int, version: Version) -> Snapshot<Account> {
+  Snapshot { version, state: Account { balance } }
+}
+
+test "an account that starts from a snapshot is paid at its true version, and no other" {
+  start_bob_from(holding(20, version: 1), [:deposited(30)])
+  expect transfer(at("ann", 1), at("bob", 1), 30) fails StaleStep {
+    step: 1,
+    key: "bob",
+    expected: 1,
+    actual: 2,
+  }
+
+  after = transfer(at("ann", 1), at("bob", 2), 30)
+  expect after["ann"] == holding(70, version: 2) and after["bob"] == holding(80, version: 3)
+  expect events_of("bob") == [:deposited(30), :deposited(30)]
+}
+
+test "an account with a snapshot and no stored events can be paid" {
+  start_bob_from(holding(20, version: 1), [])
+  expect transfer(at("ann", 1), at("bob", 1), 30)["bob"] == holding(50, version: 2)
+}
+
+test "an account whose snapshot is among its stored events gains just the later ones" {
+  start_bob_from(holding(50, version: 2), [:deposited(30), :deposited(5)])
+  expect transfer(at("ann", 1), at("bob", 3), 30)["bob"] == holding(85, version: 4)
+}
+
+test "an account whose events don't reach its snapshot is unreadable" {
+  start_bob_from(each(none, holding(50, version: 3)), [:deposited(30)])
+  expect transfer(at("ann", 1), at("bob", 2), 30) fails StorageError.unreadable
+  expect Accounts.append never called
+  expect events_of("ann") == [:deposited(100)]
+}
+
 test "storage's answer to a write is passed on, even if it comes late" {
   stale = StaleKey<Text> { key: "bob", expected: 1, actual: 2 }
   twice = DuplicateKey<Text> { key: "ann" }
