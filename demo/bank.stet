@@ -100,6 +100,14 @@ pub MemoryAccounts is Accounts {
   fn latest_snapshot(self, name: Str) -> Accounts.latest_snapshot { :ok(@snapshots.get(name)) }
 
   fn events_after(self, name: Str, version: Version) -> Accounts.events_after {
+    // It gives just the events that lead from this version to the latest, or else the read fails.
+    spec stored = @histories.get(name)
+    spec wanted = stored.version() - version
+
+    claim (result is :ok(_)) == (0 <= wanted <= stored.events.size)
+    claim if result is :ok(events) { events == stored.events.last_items(wanted) }
+    claim never panics
+
     :ok(copy @histories.get(name).events[version..])
   }
 
