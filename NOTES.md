@@ -52,6 +52,8 @@ None.
     key, a `Version` and a command, except that a pattern has to end in `..`.
 25. A step is at any version only if its maker asked for that. No number stands for it, and one that
     isn't a version panics before anything changes, however the step is built.
+26. The demo's storage gives exactly an account's events after the version asked for, wherever its
+    history starts, or the read fails. A transfer is then `unreadable`, and writes nothing.
 
 ## Other rules
 - A version that's ahead of the history is stale, just as one that's behind is.

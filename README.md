@@ -191,7 +191,8 @@ have the `expected` and `actual` versions, the `reason`, or the `OutOfRange` as 
 [demo/bank.stet](demo/bank.stet) shows these steps in a transfer, with writers who race.
 
 1. For each key that the batch names, load its snapshot if it has one, and call `resume_key` with
-   the events since. A key that you don't load counts as unused.
+   the events since. If storage's events don't reach the snapshot, the read has to fail, since
+   `History.after` takes your word for where they start. A key that you don't load counts as unused.
 2. Call `prepare_batch`. Its `BatchCommit` has `entries`, with one `KeyCommit` for each key in order
    of first mention: the `key`, its `expected_version`, and all of its `events` in order.
 3. **In one atomic step,** check every entry's version, even if it has no events, and append all of
@@ -458,6 +459,9 @@ In the demos:
   snapshot. It's `unconfirmed` exactly when the write got no answer. What it reads, the amounts that
   it writes, and what's in the snapshots that it saves and returns, are only tested. That the
   payee's snapshot is saved under the payee's name is neither proved nor tested.
+- The bank's storage in memory gives exactly an account's events after the version asked for,
+  wherever its history starts. The read fails just when they don't reach that version, and never
+  panics. That the transfer is then `unreadable`, and sends no write, is only tested.
 - [The account](demo/account.stet) accepts nothing that would overdraw it, overflow it, or close it
   with money left, and nothing once it's closed. A deposit or a withdrawal moves just the amount
   that was asked for. That it accepts good requests is only tested.

@@ -10,7 +10,9 @@ const events_per_snapshot = 100
 // Every account's storage. A real provider would be a database.
 pub port Accounts {
   latest_snapshot(name: Str) within 5s -> Snapshot<Account>?
-  events_after(name: Str, version: Version) within 5s -> List<Event>
+
+  // It's `out_of_range` if the stored events start after this version, or end before it.
+  events_after(name: Str, version: Version) within 5s -> ok(List<Event>) | out_of_range
 
   // All of the version checks and all of the writes have to be one atomic step, such as a
   // transaction.
@@ -108,7 +110,9 @@ pub MemoryAccounts is Accounts {
     claim if result is :ok(events) { events == stored.events.last_items(wanted) }
     claim never panics
 
-    :ok(copy @histories.get(name).events[version..])
+    history = @histories.get(name)
+    if version < history.start or version > history.version() { return :out_of_range }
+    :ok(copy history.events[version - history.start..])
   }
 
   fn append(edit self, commit: BatchCommit<Text, Event>) -> Accounts.append {

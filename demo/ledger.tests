@@ -10,7 +10,7 @@ MemoryStorage is Storage {
   fn latest_snapshot(self) -> Storage.latest_snapshot { :ok(@snapshot) }
 
   fn events_after(self, version: Version) -> Storage.events_after {
-    :ok(copy @history.events[version..])
+    :ok(copy @history.events[version - @history.start..])
   }
 
   fn append(edit self, commit: Commit<Event>) -> Storage.append {

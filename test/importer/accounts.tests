@@ -253,7 +253,8 @@ test "a number after a step at any version is still the version from before the 
 fn load(storage: Histories<Text, Event>, edit snapshots: Snapshots<Text, Account>, batch: Batch) {
   for Step { key, .. } in batch {
     version = account.snapshot_of(snapshots, key).version
-    since = History.after(version, copy storage.get(key).events[version..])
+    stored = storage.get(key)
+    since = History.after(version, copy stored.events[version - stored.start..])
     account.resume_key(edit snapshots, key, since)
   }
 }
