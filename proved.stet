@@ -123,6 +123,39 @@ proof fn folds_apart(left: Tabled, right: Tabled, events: [Either<Int, Int>]) {
   }
 }
 
+// Once two deciders' events are each wrapped in `:left`, a third can join them. The two keep their
+// states and their version, and the third gets none of their events.
+pub fn a_third_decider_takes_nothing(
+  first: Tabled,
+  second: Tabled,
+  third: Tabled,
+  events: List<Either<Int, Int>>,
+) -> Bool {
+  claim succeeds and result
+
+  two = combine(first, second)
+  Snapshot { version, state } = two.rebuild(History.of(events))
+  proof folds_past_the_third(first, second, third, events)
+  combine(two, third).rebuild(History.of(wrapped(events)))
+    == Snapshot { version, state: Pair { left: state, right: third.initial } }
+}
+
+fn wrapped(events: [Either<Int, Int>]) -> List<Either<Either<Int, Int>, Int>> {
+  events.map(event => :left(event))
+}
+
+proof fn folds_past_the_third(
+  first: Tabled,
+  second: Tabled,
+  third: Tabled,
+  events: [Either<Int, Int>],
+) {
+  spec two = combine(first, second)
+  spec three = combine(two, third)
+  claim three.folded(three.initial, wrapped(events))
+    == Pair { left: two.folded(two.initial, events), right: third.initial }
+}
+
 // A command gets its owner's decision, marked as the owner's, whatever state the other is in.
 pub proof fn combined_decide_as_alone(
   left: Tabled,
