@@ -334,10 +334,80 @@ map, a tuple or a stand-in that has one. To go on sending it with no versions, w
 ## Combining deciders
 `combine(left, right)` is a decider whose commands, events and rejections are `:left(…)` or
 `:right(…)`, and whose state is `Pair { left, right }`. The two share one history, and so one
-version. Combine the result again for three or more, which nests the events that you store.
+version. Combine the result again for three or more. That nests the events and states, so **anything
+that you've already saved has to be [converted first](#adding-a-decider-to-saved-data).**
 
 - `.routed(route)` lets it take your own flat type of command. `route` says who owns each one.
 - `left_events(events)` and `right_events(events)` give each one's share of the history.
+
+### Adding a decider to saved data
+**Saved data doesn't say how many deciders wrote it,** and the package doesn't guess. Under
+`combine(first, second)`, `{"right":…}` is the second one's event. Under
+`combine(combine(first, second), third)`, it's the third's. If their events look alike, it reads with
+no error, and the third gets the second one's money.
+
+1. Stop whatever reads or writes the data, and back it up. If some of it is from
+   [an earlier copy](#if-you-saved-with-an-earlier-copy), follow those steps first.
+2. **Convert every event:** read it as the old type, wrap it in `:left`, and save it. That includes
+   the events in a saved commit. Their order and all version numbers stay the same.
+3. **Discard your saved snapshots,** and rebuild them from the converted events. Or convert them too,
+   as you must if you no longer have the events before one. Keep its version, put its state on the
+   left, and put the new decider's `initial` on the right.
+4. Switch every program to the new decider and the converted data together. If Stet reports
+   `old-bytes`, run `stet accept` with the `:lost` words that the errors give, which deletes none of
+   your data. It only reports that for types that are already in saved/.
+
+Convert each value exactly once. Save the results in a new place, since you can't count on telling
+old from new. If you put the old deciders on the right, swap left and right in these steps.
+
+```stet
+import acme/deciders { Decider, Decision, Either, History, Pair, Snapshot, combine }
+import json { Json }
+
+type Event is Json = deposited(Int)
+
+fn decide(balance: Int, deposit: Int) -> Decision<Event, Text> {
+  if deposit <= 0 or balance.checked_add(deposit) is none { return :rejected("bad amount") }
+  :accepted([:deposited(deposit)])
+}
+
+fn evolve(edit balance: Int, event: Event) {
+  match event {
+    :deposited(n) => balance += n
+  }
+}
+
+const account = Decider { initial: 0, decide, evolve }
+const two = combine(account, account)
+const three = combine(two, account)
+
+type EventOfTwo = Either<Event, Event>
+type EventOfThree = Either<EventOfTwo, Event>
+
+fn convert_event(saved: Str) -> Text {
+  json.encode(EventOfThree.left(json.decode<EventOfTwo>(saved)))
+}
+
+fn convert_snapshot(saved: Str) -> Text {
+  Snapshot { version, state } = json.decode<Snapshot<Pair<Int, Int>>>(saved)
+  json.encode(Snapshot { version, state: Pair { left: state, right: three.initial.right } })
+}
+
+fn main() {
+  saved = [`{"left":{"deposited":30}}`, `{"right":{"deposited":70}}`]
+  converted = saved.map(text => convert_event(text))
+  Console.print(converted[0])  // {"left":{"left":{"deposited":30}}}
+  Console.print(converted[1])  // {"left":{"right":{"deposited":70}}}
+
+  events = converted.map(text => json.decode<EventOfThree>(text))
+  rebuilt = three.rebuild(History.of(events))
+  Console.print("{rebuilt.version}")  // 2
+  Console.print("{rebuilt.state}")  // Pair { left: Pair { left: 30, right: 70 }, right: 0 }
+
+  snapshot = convert_snapshot(`{"version":2,"state":{"left":30,"right":70}}`)
+  Console.print(snapshot)  // {"version":2,"state":{"left":{"left":30,"right":70},"right":0}}
+}
+```
 
 ## Testing a decider
 `given(events).when(command)` is followed by `then(events)` or `then_rejected(reason)`. If the
@@ -419,6 +489,9 @@ history and functions, and with one that didn't, commands are decided on the wro
 - Two combined deciders each decide as they would alone, and have the state that their own events
   would give them alone. With `routed`, each command is decided by the owner that `route` names,
   and the states are the same as without it.
+- If two deciders' events are each wrapped in `:left`, then with a third on the right they rebuild to
+  the same version and the same two states, and the third has its initial state. Reading and saving
+  those events is only tested.
 - A given-when-then test passes exactly when `handle` would give that outcome. If it fails, the
   `Mismatch` holds the true scenario, state and outcome, and names the first difference. That
   it doesn't pass when `handle` would panic is only tested.
@@ -468,14 +541,16 @@ In the demos:
 
 These are only tested:
 
-- Three deciders combined, and the numbers in the `OutOfRange` of `rebuild`, `resume` and `handle`.
+- Anything else about three deciders combined, and the numbers in the `OutOfRange` of `rebuild`,
+  `resume` and `handle`.
 - The test kit for batches, `keys()`, `state_of`, and how a key's version, history and snapshot are
   looked up, which the claims about batches share with the code. So are the key in a `DuplicateKey`,
   and the `problem` in a key's or a step's failure.
 - Printing, the wording of reports, the saved forms, and upgrades inside them. These are tested from
   a separate project that has added the package ([test/importer.sh](test/importer.sh)), as are types
   that don't print.
-- The steps for rewriting what an earlier copy saved ([test/earlier_copy.sh](test/earlier_copy.sh)).
+- The steps for rewriting what an earlier copy saved ([test/earlier_copy.sh](test/earlier_copy.sh)),
+  and for adding a decider ([test/third_decider.sh](test/third_decider.sh)).
 - That a caller can use a step's number as any other version
   ([test/numbered_steps.sh](test/numbered_steps.sh)), and how the test runner shows a step
   ([test/runner_report.sh](test/runner_report.sh)).
