@@ -530,8 +530,8 @@ In the demos:
 - [The bank's transfer](demo/bank.stet) sends at most one write, which has both accounts at the
   sender's versions. It succeeds exactly when storage confirms that write, and only then saves a
   snapshot. It's `unconfirmed` exactly when the write got no answer. What it reads, the amounts that
-  it writes, and what's in the snapshots that it saves and returns, are only tested. That the
-  payee's snapshot is saved under the payee's name is neither proved nor tested.
+  it writes, and what's in the snapshots that it saves and returns, are only tested. So is the name
+  that each snapshot is saved under.
 - The bank's storage in memory gives exactly an account's events after the version asked for,
   wherever its history starts. The read fails just when they don't reach that version, and never
   panics. That the transfer is then `unreadable`, and sends no write, is only tested.

@@ -45,6 +45,22 @@ test "a transfer reads only the events since each account's latest snapshot" {
   expect Accounts.snapshots.keys() == ["ann"]
 }
 
+fn pay_shop_after(deposits: Size) {
+  Accounts.histories.put("shop", History.of(List.filled(deposits, Event.deposited(1))))
+  _ = transfer(at("ann", 1), at("shop", deposits), 30)
+}
+
+test "the payee's hundredth event saves a snapshot under the payee's own name" {
+  pay_shop_after(deposits: 99)
+  expect Accounts.snapshots.keys() == ["shop"]
+  expect Accounts.snapshots["shop"] == holding(129, version: 100)
+}
+
+test "no snapshot is saved before an account's hundredth event" {
+  pay_shop_after(deposits: 98)
+  expect Accounts.snapshots.is_empty()
+}
+
 test "an account that can't be read isn't taken for an unused one" {
   if each(true, false) {
     Accounts.latest_snapshot.answer_next(each(:timed_out, :canceled, :malformed))
