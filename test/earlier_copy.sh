@@ -2,17 +2,15 @@
 # Follows README.md's steps for a user who saved second-version values with an earlier copy of the
 # package. Afterwards, every event has to mean what it did when it was saved.
 set -eu
-
-package=$PWD
-work=$(mktemp -d)
-trap 'rm -rf "$work"' EXIT
+. test/support/project.sh
 
 # An earlier copy is this one without the versions.
-mkdir -p "$work/earlier" "$work/project/src"
-cp ./*.stet "$work/earlier"
-sed 's/ { is_saved = true }//' formats.stet > "$work/earlier/formats.stet"
-cp package.stet "$work/project"
-cd "$work/project"
+earlier=$scratch/earlier
+mkdir "$earlier"
+cp ./*.stet "$earlier"
+sed 's/ { is_saved = true }//' formats.stet > "$earlier/formats.stet"
+enter_project "$earlier"
+mkdir src
 
 cat > src/payments.stet <<'END'
 import bytes { Bytes }
@@ -55,7 +53,7 @@ import codec
 import json { Json }
 import ./src/payments { Payment }
 
-$(sed -n 's/^ *\(\(type \)\{0,1\}Versioned .*\)/\1/p' "$package/README.md")
+$(sed -n 's/^ *\(\(type \)\{0,1\}Versioned .*\)/\1/p' "$readme")
 
 fn main() {
   saved = codec.from_hex("c13afe81cc39192c01") else panic("expected hex")
@@ -66,22 +64,16 @@ fn main() {
 }
 END
 
-stet add "$work/earlier" acme/deciders
 stet accept
 stet run rewrite.stet > rewritten.txt
 rm rewrite.stet
 
 stet add "$package" acme/deciders
-if stet check > said.txt 2>&1 || ! grep -q 'old-bytes: .* is now read with its version' said.txt; then
-  echo "Expected old-bytes after taking this copy" >&2
-  cat said.txt >&2
-  exit 1
-fi
-stet accept $(grep -o '[^ ]*:lost' said.txt | sort -u)
+accept_old_bytes ' is now read with its version'
 
 # The rewritten event, and one of 3 dollars that was left alone.
 expected='left(Payment { amount: 300 }) left(Payment { amount: 300 })'
 for event in "$(cat rewritten.txt)" '{"left":{"amount":3}} c13afe81cc3903'; do
   read_back=$(stet run -- $event)
-  [ "$read_back" = "$expected" ] || { echo "$event was read as $read_back" >&2; exit 1; }
+  [ "$read_back" = "$expected" ] || fail "$event was read as $read_back"
 done

@@ -1,20 +1,15 @@
 #!/bin/sh
-# Checks that a caller can't rewrite a history's past, or move its version, except by appending, and
-# that Stet points out a pattern that lists only three of a step's fields.
+# Checks that a caller can't rewrite a history's past, or move its version, except by appending.
 set -eu
+. test/support/project.sh
 
-package=$PWD
-project=$(mktemp -d)
-trap 'rm -rf "$project"' EXIT
+enter_project
 
-cp package.stet "$project"
-cd "$project"
-stet add "$package" acme/deciders
-
-# Checks a caller's program that has this line in it.
-check() {
+# Writes a caller's program that has this line in it.
+write_program() {
+  echo "Trying: $1"
   cat > main.stet <<END
-import acme/deciders { History, Step }
+import acme/deciders { History }
 
 fn main() {
   var history = History<Int>.of([1])
@@ -22,22 +17,12 @@ fn main() {
   Console.print("{history.start} {history.events}")
 }
 END
-  stet check main.stet > said.txt 2>&1
 }
 
-check 'history = History.after(1, [2])' || { cat said.txt >&2; exit 1; }
-
-# Takes an error's code, and a line that has to get it.
-expect_error() {
-  if check "$2" || ! grep -q "error: $1" said.txt; then
-    echo "Expected $1 for: $2" >&2
-    cat said.txt >&2
-    exit 1
-  fi
-}
+write_program 'history = History.after(1, [2])'
+stet check main.stet
 
 for line in 'history.events[0] = 2' '_ = history.events.pop()' 'history.start = 1'; do
-  expect_error private-field "$line"
+  write_program "$line"
+  expect_error private-field main.stet
 done
-
-expect_error fields-left 'Step { key: _, expected_version: _, command: _ } = Step(1, 2, 3)'

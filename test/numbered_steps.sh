@@ -1,15 +1,11 @@
 #!/bin/sh
-# Checks that a program that only makes steps with numbers can use those as ordinary versions. It's a
-# separate project, since that's where a caller's code is proved and its steps are generated.
+# Checks that a program that only makes steps with numbers can use those as ordinary versions, and
+# that Stet points out a pattern that lacks `..`. It's a separate project, since that's where a
+# caller's code is proved and its steps are generated.
 set -eu
+. test/support/project.sh
 
-package=$PWD
-project=$(mktemp -d)
-trap 'rm -rf "$project"' EXIT
-
-cp package.stet "$project"
-cd "$project"
-stet add "$package" acme/deciders
+enter_project
 
 cat > main.stet <<'END'
 import acme/deciders { Step, Version }
@@ -63,3 +59,13 @@ stet run main.stet > printed.txt
 echo 'Map { "ann": 1, "bob": 2 }' | diff - printed.txt
 stet test --thorough main.stet
 stet prove careful.stet
+
+cat > pattern.stet <<'END'
+import acme/deciders { Step }
+
+fn main() {
+  Step { key, expected_version, command } = Step(1, 2, 3)
+  Console.print("{key} {expected_version} {command}")
+}
+END
+expect_error fields-left pattern.stet

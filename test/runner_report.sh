@@ -2,21 +2,12 @@
 # Reads what the test runner says of a caller's failing test. The runner prints a value's fields, and
 # not its text in a string, so no test inside Stet can see this.
 set -eu
+. test/support/project.sh
 
-package=$PWD
-project=$(mktemp -d)
-trap 'rm -rf "$project"' EXIT
+enter_project
+copy_in "$package/demo/account.stet"
 
-cp package.stet "$project"
-sed 's|^import deciders|import acme/deciders|' demo/account.stet > "$project/account.stet"
-cd "$project"
-stet add "$package" acme/deciders
-
-refuse() {
-  echo "$1" >&2
-  cat report.txt >&2
-  exit 1
-}
+refuse() { fail "$1" report.txt; }
 
 # Runs a test that fails at this line, and checks how its report shows Ann's step and Bob's.
 check_report() {
@@ -54,6 +45,6 @@ check_report 'expect ann == bob'
 check_report 'expect [ann, bob].list().is_empty()'
 
 # That report has both steps as README.md shows them.
-sed -n 's/^    \(deciders\.Step<\)/\1/p' "$package/README.md" > promised.txt
+sed -n 's/^    \(deciders\.Step<\)/\1/p' "$readme" > promised.txt
 grep -oFf promised.txt report.txt | diff promised.txt - && [ -s promised.txt ] ||
   refuse "README.md shows other steps"

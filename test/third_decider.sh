@@ -2,24 +2,11 @@
 # Follows README.md's steps for a user who adds a third decider to two that have saved data.
 # Afterwards, each of the two has to have its own money, and the third none.
 set -eu
+. test/support/project.sh
 
-package=$PWD
-project=$(mktemp -d)
-trap 'rm -rf "$project"' EXIT
+enter_project
 
-cp package.stet "$project"
-cd "$project"
-stet add "$package" acme/deciders
-
-# The example prints what the comments on its `Console.print` lines say.
-sed -n '/^## Combining deciders/,/^## /p' "$package/README.md" |
-  awk '/^```/ { inside = /stet/; next } inside' > convert.stet
-sed -n 's|^ *Console\.print(.*)  *// ||p' convert.stet > promised.txt
-[ -s promised.txt ] || { echo "README.md doesn't show how to convert saved data" >&2; exit 1; }
-stet run convert.stet > printed.txt
-diff promised.txt printed.txt
-
-cat > convert.tests <<'END'
+check_example '### Adding a decider to saved data' <<'END'
 test "two accounts keep their own deposits" {
   saved = [`{"left":{"deposited":30}}`, `{"right":{"deposited":70}}`]
   converted = saved.map(text => convert_event(text))
@@ -35,8 +22,6 @@ test "the package doesn't guess whose an unconverted event was" {
   expect json.decode<EventOfThree>(`{"right":{"deposited":70}}`) == :right(:deposited(70))
 }
 END
-stet test --thorough convert.stet
-rm convert.stet convert.tests
 
 # Writes the user's program, which reads events and states of these two types.
 write_reader() {
@@ -56,10 +41,5 @@ write_reader 'Either<Int, Int>' 'Pair<Int, Int>'
 stet accept
 
 write_reader 'Either<Either<Int, Int>, Int>' 'Pair<Pair<Int, Int>, Int>'
-if stet check > said.txt 2>&1 || ! grep -q 'error: old-bytes' said.txt; then
-  echo "Expected old-bytes after adding a decider" >&2
-  cat said.txt >&2
-  exit 1
-fi
-stet accept $(grep -o '[^ ]*:lost' said.txt | sort -u)
+accept_old_bytes
 stet check
