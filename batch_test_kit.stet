@@ -17,13 +17,27 @@ pub type BatchTrial<K: Key + Owned + Copy, C: Owned + Copy, E: Owned + Copy, S: 
   decider: Decider<C, E, S, R>,
   given: Map<K, List<E>>,
   batch: List<Step<K, C>>,
-  snapshots: Snapshots<K, S> = Map(),
-  stale: StaleStep<K>? = none,
-  // Each step's decision, as far as the first rejection. A stale batch has none.
-  actual: List<Decision<E, R>> = [],
-  commit: BatchCommit<K, E>? = none,
+  // The snapshots that the batch was decided on.
+  snapshots: Snapshots<K, S>,
+  outcome: BatchOutcome<K, E, R>,
 }
-  claim if @commit is some(commit) { commit.lists_each_key_once() }
+  claim if @outcome is :accepted(prepared) { prepared.commit.lists_each_key_once() }
+
+type BatchOutcome<K: Owned + Copy, E: Owned + Copy, R: Owned + Copy> =
+  | stale(StaleStep<K>)
+  // An earlier step may be the first that differs from the test, so this has their events too.
+  | rejected(rejection: RejectedStep<K, R>, earlier: List<List<E>>)
+  | accepted(Prepared<K, E>)
+
+// What `decide` said of a step, or none if the batch didn't get that far.
+fn BatchOutcome.decision_at(self, step: Size) -> Decision<E, R>? {
+  match self {
+    :stale(_) => none
+    :rejected(rejection, _) if step == rejection.step => :rejected(rejection.reason)
+    :rejected(_, earlier) => :accepted(try earlier.get(step))
+    :accepted(prepared) => :accepted(try prepared.events.get(step))
+  }
+}
 
 // How a step differs from what the test expects.
 pub type StepDifference =
@@ -79,81 +93,106 @@ pub fn GivenKeys.when<K, C: Owned + Copy, E, S, R>(
   self,
   batch: [Step<K, C>],
 ) -> BatchTrial<K, C, E, S, R> {
-  var trial = BatchTrial<K, C, E, S, R> { decider: @decider, given: @events, batch: copy batch }
+  snapshots = @snapshots_for(batch)
+  outcome = @outcome_of(snapshots, batch)
+  BatchTrial { decider: @decider, given: @events, batch: copy batch, snapshots, outcome }
+}
 
-  // Like `handle_batch`, this evolves no key that the batch doesn't name.
+// Like `handle_batch`, this evolves no key that the batch doesn't name.
+fn GivenKeys.snapshots_for(self, batch: [Step<K, C>]) -> Snapshots<K, S> {
+  var snapshots = Snapshots<K, S>()
   for Step { key, .. } in batch {
-    if trial.snapshots.has(key) { continue }
+    if snapshots.has(key) { continue }
     events = @events.get(key) else continue
     var state = @decider.initial
     @decider.fold(edit state, events)
-    trial.snapshots[key] = Snapshot { version: events.size, state }
+    snapshots[key] = Snapshot { version: events.size, state }
   }
 
-  {
-    prepared = @decider.prepare_batch(trial.snapshots, batch)
-    trial.actual = prepared.events.map(events => :accepted(events))
-    trial.commit = prepared.commit
-  } catch problem {
+  snapshots
+}
+
+fn GivenKeys.outcome_of(
+  self,
+  snapshots: Snapshots<K, S>,
+  batch: [Step<K, C>],
+) -> BatchOutcome<K, E, R> {
+  claim if result is :accepted(prepared) { prepared.commit.lists_each_key_once() }
+
+  prepared = @decider.prepare_batch(snapshots, batch) catch problem {
     match problem {
-      StaleStep(stale) => trial.stale = stale
-      // An earlier step may be the first that differs, so the report needs those too.
-      RejectedStep { step, reason, .. } => {
-        earlier = @decider.prepare_batch(trial.snapshots, batch[..step]) catch _ {
+      StaleStep(stale) => return :stale(stale)
+      RejectedStep(rejection) => {
+        // The failure doesn't hold the earlier steps' events, so those are prepared again.
+        earlier = @decider.prepare_batch(snapshots, batch[..rejection.step]) catch _ {
           panic("the steps before the first rejection were accepted")
         }
 
-        trial.actual = earlier.events.map(events => :accepted(events))
-        trial.actual.push(:rejected(reason))
+        return :rejected(rejection, earlier.events)
       }
     }
   }
 
-  trial
+  :accepted(prepared)
 }
 
 // Fails unless the batch was accepted, and each step had exactly these events. They're then
 // applied, so that the test panics if `handle_batch` would.
 pub fn BatchTrial.then<K, C, E: Equal, S, R: Equal>(self, take events: List<List<E>>)
     fails BatchMismatch<K, C, E, R> {
-  @check_versions()
-  for step, expected in events { @check_step(step, :accepted(expected)) }
-  if events.size < @batch.size { fail @mismatch(events.size, :extra_step, none) }
+  match @outcome {
+    :stale(stale) => fail @stale_mismatch(stale)
+    :rejected(RejectedStep { step, .. }, _) => {
+      @check_steps_before(step, events)
+      fail @mismatch(step, :outcome(:should_be_accepted), @expected_at(step, events))
+    }
+    :accepted(prepared) => {
+      @check_steps_before(max(@batch.size, events.size), events)
 
-  // Nothing reads these snapshots.
-  if @commit is some(commit) {
-    var snapshots = copy @snapshots
-    @decider.apply_checked(edit snapshots, commit)
+      // Nothing reads these snapshots.
+      var snapshots = copy @snapshots
+      @decider.apply_checked(edit snapshots, prepared.commit)
+    }
   }
 }
 
 // Fails unless the batch was rejected at exactly this step, for exactly this reason.
 pub fn BatchTrial.then_rejected<K, C, E: Equal, S, R: Equal>(self, step: Size, take reason: R)
     fails BatchMismatch<K, C, E, R> {
-  @check_versions()
-  if @actual.last() is some(:rejected(_)) and @actual.size <= step {
-    fail @mismatch(@actual.size - 1, :outcome(:should_be_accepted), none)
-  }
-
-  @check_step(step, :rejected(reason))
-}
-
-fn BatchTrial.check_versions(self) fails BatchMismatch<K, C, E, R> {
-  if @stale is some(StaleStep { step, expected, actual, .. }) {
-    fail @mismatch(step, :stale(Stale { expected, actual }), none)
+  match @outcome {
+    :stale(stale) => fail @stale_mismatch(stale)
+    :rejected(rejection, _) if rejection.step < step =>
+      fail @mismatch(rejection.step, :outcome(:should_be_accepted), none)
+    :rejected(_, _) | :accepted(_) => @check_step(step, :rejected(reason))
   }
 }
 
-// The steps before this one have to have been accepted.
+// Fails unless each step before `end` was accepted with the events that the test gives it.
+fn BatchTrial.check_steps_before<K, C, E: Equal, S, R: Equal>(self, end: Size, events: [List<E>])
+    fails BatchMismatch<K, C, E, R> {
+  for step in 0..end { @check_step(step, @expected_at(step, events)) }
+}
+
+// What a test's events expect of a step. It fails if they end before it.
+fn BatchTrial.expected_at(self, step: Size, events: [List<E>]) -> Decision<E, R>
+    fails BatchMismatch<K, C, E, R> {
+  :accepted(events.get(step) else fail @mismatch(step, :extra_step, none))
+}
+
+// The steps before this one have to have been accepted, so one with no decision is past the end.
 fn BatchTrial.check_step<K, C, E: Equal, S, R: Equal>(
   self,
   step: Size,
   take expected: Decision<E, R>,
 ) fails BatchMismatch<K, C, E, R> {
-  if step >= @batch.size { fail @mismatch(step, :missing_step, expected) }
-  if first_difference(expected, @actual[step]) is some(difference) {
+  actual = @outcome.decision_at(step) else fail @mismatch(step, :missing_step, expected)
+  if first_difference(expected, actual) is some(difference) {
     fail @mismatch(step, :outcome(difference), expected)
   }
+}
+
+fn BatchTrial.stale_mismatch(self, stale: StaleStep<K>) -> BatchMismatch<K, C, E, R> {
+  @mismatch(stale.step, :stale(Stale { expected: stale.expected, actual: stale.actual }), none)
 }
 
 fn BatchTrial.mismatch(
@@ -167,7 +206,7 @@ fn BatchTrial.mismatch(
     key: @batch.get(step)?.key,
     difference,
     expected,
-    actual: @actual.get(step),
+    actual: @outcome.decision_at(step),
     batch: @batch,
     given: @given,
   }
