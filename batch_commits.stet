@@ -56,7 +56,7 @@ pub fn Histories.append(edit self, commit: BatchCommit<K, Event>)
   claim if succeeds { @has_appended(before, commit) } else { identical(self, before) }
 
   check_commit(commit, key => @version(key))
-  @append_checked(commit)
+  @append_entries(commit)
 }
 
 // Whether each of the commit's keys has gained just its events, and every other key is as it was.
@@ -74,7 +74,8 @@ pub spec fn Histories.has_appended(
     }
 }
 
-fn Histories.append_checked(edit self, commit: BatchCommit<K, Event>) {
+// Gives each key's history its events. It checks nothing, so the caller answers for the commit.
+fn Histories.append_entries(edit self, commit: BatchCommit<K, Event>) {
   proved require commit.lists_each_key_once()
   claim @has_appended(old self, commit)
 
@@ -122,7 +123,7 @@ pub fn Decider.apply_batch<Command, Event, State, Rejection, K: Key + Owned + Co
   }
 
   check_commit(commit, key => version_in(snapshots, key))
-  @apply_checked(edit snapshots, commit)
+  @apply_entries(edit snapshots, commit)
 }
 
 // Whether each of the commit's keys has gained just its events, and every other key is as it was.
@@ -145,7 +146,8 @@ pub spec fn Decider.has_applied<Command, Event, State, Rejection, K: Key + Owned
     }
 }
 
-fn Decider.apply_checked<Command, Event, State, Rejection, K: Key + Owned + Copy>(
+// Gives each key's snapshot its events. It checks nothing, so the caller answers for the commit.
+fn Decider.apply_entries<Command, Event, State, Rejection, K: Key + Owned + Copy>(
   self,
   edit snapshots: Snapshots<K, State>,
   commit: BatchCommit<K, Event>,
@@ -172,13 +174,6 @@ fn Decider.apply_checked<Command, Event, State, Rejection, K: Key + Owned + Copy
     snapshot.version += entry.events.size
     @fold(edit snapshot.state, entry.events)
   }
-}
-
-fn version_in<K: Key + Owned + Copy, State: Owned + Copy>(
-  snapshots: Snapshots<K, State>,
-  key: K,
-) -> Version {
-  snapshots.get(key)?.version else 0
 }
 
 // Finds whatever could stop a commit partway, before any key has changed.
@@ -211,6 +206,7 @@ fn check_keys<K: Key + Owned + Copy, Event: Owned + Copy>(commit: BatchCommit<K,
   }
 }
 
+// A version that's too large would panic anyway, but only after earlier keys had changed.
 fn check_room<K: Owned + Copy, Event: Owned + Copy>(commit: BatchCommit<K, Event>) {
   for entry in commit.entries {
     if entry.expected_version + entry.events.size > max_version { panic("a version is past 2^56") }

@@ -151,7 +151,7 @@ pub fn BatchTrial.then<K, C, E: Equal, S, R: Equal>(self, take events: List<List
 
       // Nothing reads these snapshots.
       var snapshots = copy @snapshots
-      @decider.apply_checked(edit snapshots, prepared.commit)
+      @decider.apply_entries(edit snapshots, prepared.commit)
     }
   }
 }

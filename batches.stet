@@ -210,6 +210,8 @@ pub fn Decider.prepare_batch<Command, Event, State, Rejection, K: Key + Owned + 
         )
     }
 
+    // After `check_steps`, a step's number is its snapshot's version. So the entry gets that
+    // version either way, and taking it from the step only saves a lookup.
     key = step.key
     edit entry = entries.get_or_insert_by(key, () => KeyCommit {
       key,
@@ -315,8 +317,8 @@ pub fn Decider.handle_batch<Command, Event, State, Rejection, K: Key + Owned + C
   }
 
   // No history gets an event on which `evolve` panics, since the snapshots take it first.
-  claim before Histories<K, Event>.append_checked(_, written) {
-    any Decider<Command, Event, State, Rejection>.apply_checked<K>(_, _, applied) returned _ {
+  claim before Histories<K, Event>.append_entries(_, written) {
+    any Decider<Command, Event, State, Rejection>.apply_entries<K>(_, _, applied) returned _ {
       identical(applied, written)
     }
   }
@@ -324,9 +326,12 @@ pub fn Decider.handle_batch<Command, Event, State, Rejection, K: Key + Owned + C
   check_steps(batch, key => histories.version(key))
   @resume_steps(histories, edit snapshots, batch)
   prepared = @prepare_batch(snapshots, batch)
+
+  // The rest of `check_commit` can't fail here. `prepare_batch` lists each key once, at the version
+  // of its snapshot, which `resume_steps` has just brought level with its history.
   check_room(prepared.commit)
-  @apply_checked(edit snapshots, prepared.commit)
-  histories.append_checked(prepared.commit)
+  @apply_entries(edit snapshots, prepared.commit)
+  histories.append_entries(prepared.commit)
   prepared.events
 }
 

@@ -107,6 +107,15 @@ pub fn Decider.snapshot_of<Command, Event, State, Rejection, K: Key + Owned + Co
   snapshots.get(key) else @start()
 }
 
+// The version of `snapshot_of`, without a copy of the state.
+fn version_in<K: Key + Owned + Copy, State: Owned + Copy>(
+  snapshots: Snapshots<K, State>,
+  key: K,
+) -> Version {
+  snapshots.get(key)?.version else 0
+}
+
+// The state of `snapshot_of`, lent in place of a copy.
 fn Decider.state_in<Command, Event, State, Rejection, K: Key + Owned + Copy>(
   self,
   snapshots: Snapshots<K, State>,
