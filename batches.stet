@@ -5,112 +5,10 @@
 
 part of deciders
 
-// The mark of a step at any version. Only this package can make one. If it were a Bool, a caller's
-// tests would draw such steps without having asked for them.
-pub type AnyVersion {}
-
-AnyVersion is Equal
-
-// One command of a batch.
-pub data Step<K: Owned + Copy, Command> {
-  key: K,
-  // This comes before the number, so that a test's report that's cut short can't show just that.
-  any_version: AnyVersion? = none,
-  // The version that the sender last saw for the key, from before the batch, even if an earlier
-  // step names the same key. It means nothing in a step at any version.
-  expected_version: Version,
-  command: Command,
-}
-
-pub fn Step.new(take key: K, expected_version: Version, take command: Command) -> Step<K, Command> {
-  claim result.version() == expected_version
-
-  Step { key, expected_version, command }
-}
-
-// A step that's decided on its key's current state, however many events the key has had.
-pub fn Step.at_any_version(take key: K, take command: Command) -> Step<K, Command> {
-  claim result.version() is none
-
-  Step { key, any_version: AnyVersion {}, expected_version: 0, command }
-}
-
-// The number that a step gives, or none if it's at any version.
-pub fn Step.version(self) -> Version? {
-  claim if @any_version is none { result == @expected_version } else { result is none }
-
-  if @any_version is none { @expected_version } else { none }
-}
-
-// Whether a step gives a number, and it's not this version.
-pub spec fn Step.is_stale_at(self, version: Version) -> Bool {
-  @any_version is none and @expected_version != version
-}
-
 // An accepted batch that hasn't been written yet: what to write, and each step's events.
 pub data Prepared<K: Owned + Copy, Event: Owned + Copy> {
   commit: BatchCommit<K, Event>,
   events: List<List<Event>>,
-}
-
-// The version that a step expected isn't its key's current one. Steps are numbered from 0.
-pub data StaleStep<K: Owned + Copy> { step: Size, key: K, expected: Version, actual: Version }
-
-StaleStep<K: Shown> is Shown {
-  fn text(self) -> Text {
-    "{step_text(@step, @key)}: {Stale { expected: @expected, actual: @actual }}"
-  }
-}
-
-// `decide` rejected a step's command.
-pub data RejectedStep<K: Owned + Copy, Rejection: Owned + Copy> {
-  step: Size,
-  key: K,
-  reason: Rejection,
-}
-
-RejectedStep<K: Shown, Rejection: Shown> is Shown {
-  fn text(self) -> Text { "{step_text(@step, @key)}: {Rejected { reason: @reason }}" }
-}
-
-// The events on hand can't bring the snapshot of a step's key up to date.
-pub data OutOfRangeStep<K: Owned + Copy> { step: Size, key: K, problem: OutOfRange }
-
-OutOfRangeStep<K: Shown> is Shown {
-  fn text(self) -> Text { "{step_text(@step, @key)}: {@problem}" }
-}
-
-fn step_text<K: Shown>(step: Size, key: K) -> Text { "step {step}, key {part_text(key)}" }
-
-// The events that a key gains if its own commands among these steps are decided alone and in order,
-// starting from a state. The claims about a batch are written with it.
-pub spec fn Decider.events_alone<Command, Event, State, Rejection, K: Key + Owned + Copy>(
-  self,
-  state: State,
-  key: K,
-  steps: [Step<K, Command>],
-) -> [Event] {
-  claim result.size == 0 or any step in steps { step.key == key }
-
-  step = steps.last() else return []
-  earlier = @events_alone(state, key, steps[..steps.size - 1])
-  if step.key == key and @decide(@folded(state, earlier), step.command) is :accepted(events) {
-    earlier + events
-  } else {
-    earlier
-  }
-}
-
-// What `decide` says of one step, if its key had this state before the batch.
-pub spec fn Decider.decision_alone<Command, Event, State, Rejection, K: Key + Owned + Copy>(
-  self,
-  state: State,
-  batch: [Step<K, Command>],
-  at: Int,
-) -> Decision<Event, Rejection> {
-  require 0 <= at < batch.size
-
-  @decide(@folded(state, @events_alone(state, batch[at].key, batch[..at])), batch[at].command)
 }
 
 proof fn Decider.folds_in_parts(self, state: State, events: [Event], at: Int) {

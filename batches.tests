@@ -1,6 +1,3 @@
-import sim
-import tasks
-
 test "a commit lists each key once, in order of first mention, with all of its events in order" {
   snapshots = snapshots_of(words([(1, "a"), (2, "bc"), (3, "d")]))
   batch: List<Step<Int, Text>> = [
@@ -137,30 +134,6 @@ test "a batch evolves no event from before a snapshot, and none of a key that it
   snapshots[1] = Snapshot { version: 1, state: [1] }
   expect stack.handle_batch(edit histories, edit snapshots, [Step(1, 2, :pop), Step(1, 2, :pop)])
     == [[:popped(2)], [:popped(1)]]
-}
-
-test "a step gives its number back, and one at any version has none" {
-  version = each(0, 1, 1 << 56)
-  expect Step(1, version, 'a').version() == version
-  expect Step.at_any_version(1, 'a').version() is none
-}
-
-test "no number that's passed to `Step` stands for any version" {
-  sim.allow_panics(1)
-  number = each(-1, (1 << 56) + 1)
-  expect tasks.isolated(() => Step(1, number, 'a')) fails tasks.StopReport { reason: :panic, .. }
-}
-
-test "a step at any version reads as 0, and stays at any version whatever its number is set to" (
-  number: Version,
-) {
-  var step = Step<Int, Text>.at_any_version(1, "x")
-  expect step.expected_version == 0 and step != Step(1, 0, "x")
-
-  step.expected_version = number
-  expect step.version() is none
-  expect recorder.prepare_batch(snapshots_of(words([(1, "ab")])), [step]).commit
-    == commit_of([(1, 2, "x")])
 }
 
 test "a step at any version is committed at the version that it was decided on" {
@@ -310,12 +283,3 @@ test "each key ends up as if its accepted commands were handled alone, from whic
     saved.push(snapshots)
   }
 }
-
-expect "{OutOfRangeStep { step: 1, key: 7, problem: :snapshot_ahead(7, 4) }}"
-  == "step 1, key 7: the snapshot is at version 7, past 4"
-
-expect "{StaleStep<Text> { step: 0, key: "ann", expected: 1, actual: 2 }}"
-  == `step 0, key "ann": expected version 1, but found version 2`
-
-expect "{RejectedStep { step: 2, key: 7, reason: StackRejection.full }}"
-  == "step 2, key 7: the command was rejected: full"

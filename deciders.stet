@@ -8,7 +8,10 @@ part history
 part snapshots
 part commands
 part keys
+part steps
+part step_failures
 part batch_commits
+part batch_terms
 part batches
 part composition
 part test_kit
