@@ -11,11 +11,6 @@ pub data Prepared<K: Owned + Copy, Event: Owned + Copy> {
   events: List<List<Event>>,
 }
 
-proof fn Decider.folds_in_parts(self, state: State, events: [Event], at: Int) {
-  require 0 <= at <= events.size
-  claim identical(@folded(@folded(state, events[..at]), events[at..]), @folded(state, events))
-}
-
 // Checks every step's number, decides the steps in order, and returns what to write. It changes
 // nothing. As with `prepare`, the snapshots of the batch's keys should be up to date.
 //

@@ -39,6 +39,12 @@ pub spec fn Decider.folded(self, state: State, events: [Event]) -> State {
   @evolved(before, events[events.size - 1]) else before
 }
 
+// Folding the first few events and then the rest is the same as folding them all.
+internal proof fn Decider.folds_in_parts(self, state: State, events: [Event], at: Int) {
+  require 0 <= at <= events.size
+  claim identical(@folded(@folded(state, events[..at]), events[at..]), @folded(state, events))
+}
+
 // `evolve` in a form that a claim can call. It never returns none, but that's how a proof reads a
 // call that panics, so the claims can be proved even for an `evolve` that may overflow.
 fn Decider.evolved(self, take state: State, event: Event) -> State? {

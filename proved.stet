@@ -45,7 +45,7 @@ pub fn resuming_equals_rebuilding(
   decider.resume(edit snapshot, History.after(loaded_after, copy events[loaded_after..]))
 
   // Folding up to the snapshot and then the rest is the same as folding them all.
-  proof folds_in_parts(decider, decider.initial, events, taken_at)
+  proof decider.folds_in_parts(decider.initial, events, taken_at)
   snapshot == decider.rebuild(History.of(events))
 }
 
@@ -64,8 +64,8 @@ pub fn handling_keeps_the_snapshot_true(
   var history = History.of(events)
   var snapshot = decider.rebuild(History.of(copy events[..taken_at]))
   _ = decider.handle(edit history, edit snapshot, expected_version, command) catch _ {}
-  proof folds_in_parts(decider, decider.initial, events, taken_at)
-  proof folds_in_parts(decider, decider.initial, history.events, events.size)
+  proof decider.folds_in_parts(decider.initial, events, taken_at)
+  proof decider.folds_in_parts(decider.initial, history.events, events.size)
   snapshot == decider.rebuild(History.of(copy history.events[..snapshot.version]))
 }
 
@@ -91,12 +91,6 @@ pub fn only_one_writer_wins(
   added = history.events[before.size..]
   winner = if first_commit.events.is_empty() { second_commit } else { first_commit }
   if is_current { added == winner.events } else { added.is_empty() }
-}
-
-proof fn folds_in_parts(decider: Tabled, state: Int, events: [Int], at: Int) {
-  require 0 <= at <= events.size
-  claim decider.folded(decider.folded(state, events[..at]), events[at..])
-    == decider.folded(state, events)
 }
 
 // However their events are interleaved, each combined decider has the state that its own events
@@ -443,7 +437,7 @@ pub fn each_key_ends_as_if_handled_alone(
     if step.key != key { continue }
     spec earlier = decider.events_alone(latest, key, batch[..at])
     events = decider.handle(edit history, edit snapshot, history.version(), step.command)
-    proof folds_in_parts(decider, latest, earlier + events, earlier.size)
+    proof decider.folds_in_parts(latest, earlier + events, earlier.size)
   }
 
   history == histories.get(key) and snapshot == decider.snapshot_of(snapshots, key)
