@@ -6,8 +6,9 @@ set -eu
 
 # An earlier copy is this one without the versions.
 earlier=$scratch/earlier
-mkdir "$earlier"
+mkdir -p "$earlier/laws"
 cp ./*.stet "$earlier"
+cp laws/*.stet "$earlier/laws"
 sed 's/ { is_saved = true }//' formats.stet > "$earlier/formats.stet"
 enter_project "$earlier"
 mkdir src
