@@ -1,27 +1,13 @@
 // Runs batches at full size. If one ever copied a state that it needn't, walked a history, or
 // visited keys that it doesn't name, this would take hours.
-import deciders { Decider, Decision, Histories, History, Snapshots, Step }
+import deciders { Histories, History, Snapshots, Step }
 import /demo/account { Account, Event, Request, account }
+import ./support/halls { Hall, hall_with }
+import ./support/timer { Timer }
 
 const account_count = 100_000
 const batch_count = 1_000_000
 const seat_count = 1_000_000
-
-// Prints how long some work takes, and gives up as soon as it's past its limit.
-type Timer { name: Text, limit: Duration, started: MonotonicTime }
-
-fn Timer.new(name: Str, limit: Duration) -> Timer {
-  Timer { name, limit, started: Clock.monotonic() }
-}
-
-fn Timer.check(self) {
-  if Clock.monotonic() - @started > @limit { panic("{@name} took over {@limit}") }
-}
-
-fn Timer.finish(self) {
-  @check()
-  Console.print("{@name}: {Clock.monotonic() - @started}")
-}
 
 fn transfer_around_a_ring() {
   timer = Timer("a million transfers", 10s)  // The limit is a requirement.
@@ -46,15 +32,9 @@ fn transfer_around_a_ring() {
   timer.finish()
 }
 
-fn decide(seats: Set<Int>, seat: Int) -> Decision<Int, Text> {
-  if seats.has(seat) { :rejected("taken") } else { :accepted([seat]) }
-}
-
-fn evolve(edit seats: Set<Int>, seat: Int) { seats.add(seat) }
-
 // Even the initial state is large, so a needless copy of that shows too.
-fn large_hall() -> Decider<Int, Int, Set<Int>, Text> {
-  Decider { initial: Set.of(List.filled_by(100_000, i => -1 - i)), decide, evolve }
+fn large_hall() -> Hall {
+  hall_with(taken: Set.of(List.filled_by(100_000, i => -1 - i)))
 }
 
 fn book_in_large_states() {
