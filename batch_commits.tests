@@ -41,8 +41,6 @@ test "a commit that lists a key twice is refused, whatever its versions and even
   expect histories == before and snapshots == snapshots_of(before)
 }
 
-const last_version = 1 << 56
-
 test "a key can reach version 2^56" {
   var histories = words([]), snapshots = Snapshots<Int, Text>()
   histories.put(1, letters_after(last_version - 1, ""))

@@ -172,10 +172,8 @@ test "a step at any version isn't decided on a snapshot that's ahead of its key"
 
 type FewKeys = Int where 0 <= it <= 3
 type Plates = List<u8> where it.size <= 2
-type Odds = Int where 0 <= it <= 11
 
-// Of the steps with a number, one in twelve is ahead, and one may be behind.
-data DrawnStep { key: FewKeys, plates: Plates?, odds: Odds, is_at_any_version: Bool }
+data DrawnStep { key: FewKeys, plates: Plates?, version: DrawnVersion, is_at_any_version: Bool }
 type DrawnBatch = List<DrawnStep> where it.size <= 5
 
 // `snapshots` picks one of the sets of snapshots that there have been so far.
@@ -242,14 +240,10 @@ test "each key ends up as if its accepted commands were handled alone, from whic
         return Step<Int, StackCommand>.at_any_version(step.key, command)
       }
 
-      version = logs[step.key].version()
+      // One wrong number makes a whole batch stale, so they're rarer here than for lone commands.
       Step<Int, StackCommand> {
         key: step.key,
-        expected_version: match step.odds {
-          10 => version + 1
-          11 => version / 2
-          else => version
-        },
+        expected_version: step.version.near(logs[step.key].version(), skewed_one_in: 6),
         command,
       }
     })

@@ -62,8 +62,6 @@ test "of two commits that were prepared at one version, only the first is append
   expect history.events == ['a', 'b'] and snapshot == Snapshot { version: 2, state: "^ab" }
 }
 
-const last_version = 1 << 56
-
 test "a history can reach version 2^56" {
   var history = History<Char>.after(last_version - 1, [])
   var snapshot = Snapshot<Text> { version: last_version - 1, state: "^" }
@@ -95,22 +93,16 @@ expect "{Stale { expected: 1, actual: 3 }}" == "expected version 1, but found ve
 expect "{Rejected { reason: StackRejection.full }}" == "the command was rejected: full"
 
 type Plates = List<u8> where it.size <= 3
-type Skew = Int where 0 <= it <= 3
 
 // `snapshot` picks one of the snapshots that have been taken so far.
-data Turn { plates: Plates?, skew: Skew, snapshot: u8 }
+data Turn { plates: Plates?, version: DrawnVersion, snapshot: u8 }
 
 test "commands agree with a plain stack, from whichever snapshot" (steps: List<Turn>) {
   var history = History<StackEvent>(), snapshots = [stack.start()].list()
   var plates = List<u8>(), log = List<StackEvent>()
   for step in steps {
     var snapshot = snapshots[Int(step.snapshot) % snapshots.size]
-    version = match step.skew {
-      2 => log.size + 1
-      3 => log.size / 2
-      else => log.size
-    }
-
+    version = step.version.near(log.size, skewed_one_in: 2)
     command = if step.plates is some(more) { StackCommand.push(more) } else { :pop }
     if version != log.size {
       expect stack.handle(edit history, edit snapshot, version, command) fails Stale { .. }

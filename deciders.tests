@@ -1,4 +1,5 @@
-// Deciders for all of the package's tests.
+// Deciders and helpers that the package's tests share. The tests are beside the parts that they
+// test.
 
 // A stack of plates, on which order matters: `pop` names the plate that it removes.
 type StackCommand = push(List<u8>) | pop
@@ -69,3 +70,21 @@ const careless = Decider { initial: u8(0), decide: decide_careless, evolve: evol
 fn decide_careless(_: u8, answer: Decision<u8, Bool>) -> Decision<u8, Bool> { answer }
 
 fn evolve_careless(edit total: u8, amount: u8) { total += amount }
+
+// This is written out, so that a slip in `max_version` doesn't move the tests' limit too.
+const last_version = 1 << 56
+
+type Skew = ahead | behind
+type DieRoll = Int where 1 <= it <= 6
+
+// The version that a generated sender gives. The roll says whether it's skewed.
+data DrawnVersion { roll: DieRoll, skew: Skew }
+
+// `skewed_one_in` should divide 6. Nothing is behind version 0, so that skew leaves it current.
+fn DrawnVersion.near(self, current: Version, skewed_one_in: DieRoll) -> Version {
+  if @roll % skewed_one_in != 0 { return current }
+  match @skew {
+    :ahead => current + 1
+    :behind => current / 2
+  }
+}

@@ -63,9 +63,10 @@ fn decide_door(last: Token, token: Token) -> Decision<Token, Token> {
 
 fn evolve_door(edit last: Token, token: Token) { last = token }
 
+const door = Decider { initial: Token { code: "" }, decide: decide_door, evolve: evolve_door }
+
 test "a decider whose types don't print can be run, combined and tested" {
   token = Token { code: "a" }
-  door = Decider { initial: Token { code: "" }, decide: decide_door, evolve: evolve_door }
   hall = combine(door, seats)
   var history = History<Either<Token, Event>>(), snapshot = hall.start()
   expect hall.handle(edit history, edit snapshot, 0, :left(token)) == [:left(token)]
@@ -82,11 +83,11 @@ fn door_for(token: Token) -> Either<Token, Token> {
   if token.code.starts_with("front") { :left(token) } else { :right(token) }
 }
 
+const doors = combine(door, door).routed(door_for)
+const front = Token { code: "front" }
+const back = Token { code: "back" }
+
 test "a decider whose types don't print can be routed, stored, replayed and split" {
-  front = Token { code: "front" }
-  back = Token { code: "back" }
-  door = Decider { initial: Token { code: "" }, decide: decide_door, evolve: evolve_door }
-  doors = combine(door, door).routed(door_for)
   var history = History<Either<Token, Token>>(), snapshot = doors.start()
   for token in [front, back] {
     commit = doors.prepare(snapshot, history.version(), token)
@@ -123,10 +124,6 @@ test printed_batch_outcome {
 }
 
 test "a routed decider whose types and keys don't print can be run and tested in batches" {
-  front = Token { code: "front" }
-  back = Token { code: "back" }
-  door = Decider { initial: Token { code: "" }, decide: decide_door, evolve: evolve_door }
-  doors = combine(door, door).routed(door_for)
   var histories = Histories<Token, Either<Token, Token>>()
   var snapshots = Snapshots<Token, Pair<Token, Token>>()
   batch = [Step(front, 0, front), Step(back, 0, front), Step(front, 0, back)].list()
