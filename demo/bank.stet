@@ -3,9 +3,7 @@ import deciders {
   BatchCommit, DuplicateKey, Histories, History, Snapshot, Snapshots, StaleKey, Step, Version,
 }
 import ./account { Account, Cents, Event, Request, account }
-import ./ledger { StorageError }
-
-const events_per_snapshot = 100
+import ./storage { StorageError, events_per_snapshot }
 
 // Every account's storage. A real provider would be a database.
 pub port Accounts {

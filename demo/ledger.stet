@@ -1,8 +1,7 @@
 // Keeps an account in storage of your own, which several writers may share.
 import deciders { Commit, History, Rejected, Snapshot, Stale, Version }
 import ./account { Account, Event, Request, account }
-
-const events_per_snapshot = 100
+import ./storage { StorageError, events_per_snapshot }
 
 // One account's storage. A real provider would be a database.
 pub port Storage {
@@ -13,13 +12,6 @@ pub port Storage {
   append(commit: Commit<Event>) keeps within 5s -> appended | conflict(actual: Version)
   save_snapshot(snapshot: Snapshot<Account>) keeps within 5s -> saved
 }
-
-pub type StorageError =
-  // Nothing was written.
-  | unreadable
-  // The events may have been written. Sending the request again with the same version is safe.
-  // If that's stale, this write may be why, so sending it at a later version could repeat it.
-  | unconfirmed
 
 // Handles a request from someone who last saw `expected_version`, and returns the new snapshot.
 pub fn submit(expected_version: Version, request: Request) -> Snapshot<Account> {
