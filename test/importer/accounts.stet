@@ -1,4 +1,5 @@
-// A user's account. It's like the demo's, and can also be asked whether it has at least an amount.
+// A user's account. Unlike the demo's, it pays nothing out when it's closed, and it can be asked
+// whether it has at least an amount, which gives the tests a step with no events.
 import deciders { Decider, Decision }
 
 type Request = deposit(Int) | withdraw(Int) | close | has_at_least(Int)
