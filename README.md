@@ -130,6 +130,11 @@ const transfer: List<Step<Text, Request>> = [
   Step("bob", 0, :deposit(30)),
 ]
 
+// A sender who doesn't know a key's version can ask for any.
+fn payment(payer: Text, version: Int, cents: Int) -> List<Step<Text, Request>> {
+  [Step(payer, version, :withdraw(cents)), Step.at_any_version("shop", :deposit(cents))]
+}
+
 fn main() {
   var histories = Histories<Text, Event>(), snapshots = Snapshots<Text, Int>()
   histories.put("ann", History.of([:deposited(100)]))
@@ -145,6 +150,10 @@ fn main() {
   Console.print("{balance} at version {histories.version("ann")}")  // 70 at version 2
   Console.print("{histories.get("bob").events}")  // [deposited(30)]
   Console.print("{histories.keys()}")  // ["ann", "bob"]
+
+  _ = account.handle_batch(edit histories, edit snapshots, payment("ann", 2, 10))
+  _ = account.handle_batch(edit histories, edit snapshots, payment("bob", 1, 5))
+  Console.print("{snapshots["shop"]}")  // Snapshot { version: 2, state: 15 }
 }
 
 test "a transfer needs the money" {
@@ -173,6 +182,10 @@ test "a transfer needs the money" {
 events. `Snapshots` is a plain `Map` from a key to its `Snapshot`. An unused key is at version 0
 with the initial state. To start a key from a snapshot, put that in the map, and call
 `histories.put(key, History.after(version, events))`, which replaces any history that the key had.
+
+**A snapshot belongs to its own history, and `put` leaves the key's old snapshot in place.** So when
+you give a key a different history, remove or replace its snapshot too. Otherwise its commands are
+decided on the wrong state, and there's a failure only if the new events don't reach that snapshot.
 
 | A decider's call | What it does | Fails with |
 |-|-|-|
@@ -206,56 +219,8 @@ inserts no row. What's said above of old snapshots and unanswered writes holds h
 
 ### A step at any version
 A payer knows their own account's version, but not the shop's. `Step.at_any_version(key, command)`
-is decided on its key's current state, however many events the key has had.
-
-```stet
-import acme/deciders { Decider, Decision, Histories, History, Snapshots, Step }
-
-type Request = deposit(Int) | withdraw(Int)
-type Event = deposited(Int) | withdrawn(Int)
-type Rejection = bad_amount | insufficient_funds(balance: Int)
-
-fn decide(balance: Int, request: Request) -> Decision<Event, Rejection> {
-  match request {
-    :deposit(n) | :withdraw(n) if n <= 0 => :rejected(:bad_amount)
-    :deposit(n) if balance.checked_add(n) is none => :rejected(:bad_amount)
-    :deposit(n) => :accepted([:deposited(n)])
-    :withdraw(n) if n > balance => :rejected(:insufficient_funds(balance))
-    :withdraw(n) => :accepted([:withdrawn(n)])
-  }
-}
-
-fn evolve(edit balance: Int, event: Event) {
-  match event {
-    :deposited(n) => balance += n
-    :withdrawn(n) => balance -= n
-  }
-}
-
-const account = Decider { initial: 0, decide, evolve }
-
-fn payment(payer: Text, version: Int, cents: Int) -> List<Step<Text, Request>> {
-  [Step(payer, version, :withdraw(cents)), Step.at_any_version("shop", :deposit(cents))]
-}
-
-fn main() {
-  var histories = Histories<Text, Event>(), snapshots = Snapshots<Text, Int>()
-  histories.put("ann", History.of([:deposited(100)]))
-  histories.put("bob", History.of([:deposited(20), :deposited(30)]))
-
-  _ = account.handle_batch(edit histories, edit snapshots, payment("ann", 1, 10))
-  events = account.handle_batch(edit histories, edit snapshots, payment("bob", 2, 5))
-  Console.print("{events}")  // [[withdrawn(5)], [deposited(5)]]
-
-  // The payer's number still stops a payment from landing twice.
-  _ = account.handle_batch(edit histories, edit snapshots, payment("ann", 1, 10)) catch problem {
-    Console.print("{problem}")  // step 0, key "ann": expected version 1, but found version 2
-  }
-
-  balance = account.state_of(histories, edit snapshots, "shop")
-  Console.print("{balance} at version {histories.version("shop")}")  // 15 at version 2
-}
-```
+is decided on its key's current state, however many events the key has had. `payment` in the example
+above has such a step.
 
 - It works on an unused key too. Like any step, it can be rejected, and fails with `OutOfRangeStep`
   if the key's events don't reach its snapshot.

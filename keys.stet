@@ -26,7 +26,8 @@ pub fn Histories.new() -> Histories<K, Event> {
   Histories { by_key: Map(), unused: History.new() }
 }
 
-// Starts a key from a history that you've loaded, in place of any that it had.
+// Starts a key from a history that you've loaded, in place of any that it had. A snapshot belongs
+// to its own history, and this leaves the key's old one in place, so remove or replace that too.
 pub fn Histories.put(edit self, key: K, take history: History<Event>) {
   claim identical(@get(key), old history)
   claim every other: K {
