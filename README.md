@@ -1,12 +1,18 @@
 # deciders
 
-A Stet package for event-sourced decision logic. You write two pure functions: `decide` says whether
-a command yields events or a rejection, and `evolve` applies an event to a state. The package
-handles commands against a versioned history, or against several at once, takes snapshots, rebuilds
-state, runs two deciders as one, and tests them with given-when-then. It touches no storage, and
-needs no grants.
+This Stet package is for programs that keep a history of events and work out their state from it,
+as a ledger does for accounts, or a board game for moves. You write two pure functions: `decide` says
+whether a command yields events or a rejection, and `evolve` applies an event to a state. With an
+initial state, they make a **decider**.
 
-Add it to your project with `stet add PATH_TO_THIS_FOLDER acme/deciders`, under any scope you like.
+The package handles commands against a versioned history, or against several at once. It also takes
+snapshots, rebuilds state, runs two deciders as one, and tests them with given-when-then. It touches
+no storage, and needs no grants.
+
+## A first program
+Add the package to your project with `stet add PATH_TO_THIS_FOLDER acme/deciders`, under any scope
+you like. Save this program, which books seats, as main.stet. `stet run main.stet` then prints what
+its comments show, and `stet test main.stet` runs its test.
 
 ```stet
 import acme/deciders { Decider, Decision, History }
@@ -58,6 +64,10 @@ the command, and settings as in `decide: decide_with(limits, _, _)`. Events are 
 
 [demo/main.stet](demo/main.stet) is a program that runs a bank account, alone, combined and in
 transfers that race.
+
+The next sections cover each job in turn. After them come [what's proved](#whats-proved),
+[what's only tested](#whats-only-tested), and advice for
+[users of an earlier copy](#if-you-used-an-earlier-copy).
 
 ## Commands and snapshots
 A `Snapshot` is a version and the state at that version. To keep one, copy or save it.
@@ -168,8 +178,7 @@ test "a transfer needs the money" {
 - A step may be [at any version](#a-step-at-any-version), in place of giving a number.
 - You can also build a step as `Step { key, expected_version, command }`. Its number is an ordinary
   `Version`, so one below 0 or past 2^56 panics, however it gets there.
-- **A pattern has to end in `..`,** as in `Step { key, expected_version, command, .. }`. Earlier
-  copies didn't need that, and Stet reports `fields-left` wherever you have to add it.
+- **A pattern has to end in `..`,** as in `Step { key, expected_version, command, .. }`.
 - Steps are numbered from 0, and decided in order. A key may come up again, and that step sees the
   state after the batch's earlier events for it. It still carries the version from before the batch.
 - Every number is checked before anything is decided. A step that's accepted with no events has its
@@ -244,6 +253,70 @@ step was decided at, and storage checks it as usual, or two writers could spend 
 - If a write gets no answer, send the same *commit* again. If that's stale, read the new events
   before you prepare another, since the first may have got there.
 
+## Combining deciders
+`combine(left, right)` is a decider whose commands, events and rejections are `:left(…)` or
+`:right(…)`, and whose state is `Pair { left, right }`. The two share one history, and so one
+version. Combine the result again for three or more. That nests the events and states, so **anything
+that you've already saved has to be [converted first](#adding-a-decider-to-saved-data).**
+
+- `.routed(route)` lets it take your own flat type of command. `route` says who owns each one.
+- `left_events(events)` and `right_events(events)` give each one's share of the history.
+
+## Testing a decider
+`given(events).when(command)` is followed by `then(events)` or `then_rejected(reason)`. If the
+events are the expected ones, `then` applies them, so the test panics if `evolve` does. Any other
+outcome fails with a `Mismatch`, whose fields the test runner prints. If your types are printable,
+`"{mismatch}"` lays them out:
+
+    the event at index 0 is wrong
+      given:    [booked(7)]
+      state:    Set { 7 }
+      when:     book(8)
+      expected: accepted([booked(9)])
+      actual:   accepted([booked(8)])
+
+For a batch, `given_keys(events).when(batch)` takes a map of each key's events. It's followed by
+`then(events)`, with a list for each step, or by `then_rejected(step, reason)`. A step's version, if it
+gives one, has to be the number of events given for its key. A `BatchMismatch` names the first step
+that differs. In a string, it reads:
+
+    step 1, key "bob": the event at index 0 is wrong
+      given:    Map { "ann": [deposited(100)] }
+      when:     [Step { key: "ann", expected_version: 1, command: withdraw(30) }, Step { key: "bob", expected_version: 0, command: deposit(30) }]
+      expected: accepted([deposited(31)])
+      actual:   accepted([deposited(30)])
+
+A step at any version shows as `any`, there and in any other string:
+
+    step 1, key "shop": the event at index 0 is wrong
+      given:    Map { "ann": [deposited(100)] }
+      when:     [Step { key: "ann", expected_version: 1, command: withdraw(10) }, Step { key: "shop", expected_version: any, command: deposit(10) }]
+      expected: accepted([deposited(11)])
+      actual:   accepted([deposited(10)])
+
+The test runner's own report prints a step's fields instead. One at any version has
+`any_version: some(…)`, and the 0 after that means nothing. If the runner cuts a long report short,
+it names a file that has the whole of it.
+
+    deciders.Step<Text, Request> { key: "ann", any_version: none, expected_version: 1, command: withdraw(30) }
+    deciders.Step<Text, Request> { key: "bob", any_version: some(AnyVersion {  }), expected_version: 0, command: deposit(30) }
+
+## Printing
+A command's failure, a `Mismatch`, a `Snapshot`, a `Commit`, a `Decision`, an `Either` and a `Pair`
+each print whenever your types in them do, at any depth of combining. So do a batch's steps, commit,
+failures and test report.
+
+    the command was rejected: left(right("negative"))
+    Snapshot { version: 2, state: Pair { left: Set { 7 }, right: 5 } }
+    Commit { expected_version: 0, events: [booked(7)] }
+
+Each of your types has to print by itself. An optional, `()` and a list of bytes don't, so neither
+does a `Snapshot<Int?>` or an `Either<(), Text>`. To print one, put it in a `data` record or a
+variant, as in `data Slot { number: Int? }`. A decider whose types don't print can still be run,
+combined and tested.
+
+`Log.line` and `Console.line` treat these texts as data, so they quote and escape them.
+
 ## Saving
 `Snapshot`, `Commit`, `BatchCommit`, `KeyCommit`, `Decision`, `Either` and `Pair` can be written as
 JSON, as bytes or in another format if your types can. Saved by themselves as JSON or bytes, they
@@ -260,50 +333,9 @@ program that reads one by itself, and commit saved/. Stet then checks changes to
 Inside a type of your own, it's that type's line that counts. Say `is_saved = true` there, or no
 versions are recorded and no upgrade runs.
 
-Stet reports `old-bytes` in two cases where nothing is wrong. In both, run `stet accept` with the
-`:same` words that the errors give.
-
-- You add an `upgrade` to a type inside one of these, and Stet says that some code "can see how
-  a type or a function is declared". That's this package's printing.
-- You ran `stet accept` with a copy of this package that had no printing.stet.
-
-### If you saved with an earlier copy
-**A value with no recorded version is read as a first-version value,** as it is by itself. Earlier
-copies of this package recorded no versions in a `Snapshot`, `Commit`, `Decision`, `Either` or
-`Pair`, so 300 cents that one saved at version 2 would be upgraded again, and read as 30000. Nothing
-can tell such data from first-version data. First-version values need nothing done, and nor does
-anything inside a saved record of your own.
-
-If you have such data, do this **before you take this copy:**
-
-1. Stop whatever writes it, and back it up. Only you can tell which values were written after a type
-   got its second version, as from the date of that release.
-2. In a one-off program that has the earlier copy, read each of those as the types that it was
-   written with. Save it again as `Versioned(value)`, which writes just what this copy would. Leave
-   the first-version ones alone.
-
-       type Versioned = distinct Either<Payment, Text>
-       Versioned is Json, Bytes { is_saved = true }
-
-3. Discard your snapshots and rebuild them later, if they may have been folded from old events that
-   were read without their upgrade.
-4. Take this copy, for every program that reads or writes the data. If Stet reports `old-bytes`
-   because a type "is now read with its version", run `stet accept` with the `:lost` words that the
-   errors give. That deletes none of your data. Stet only reports this for types that are already in
-   saved/, so don't count on being warned.
-
-The same rule holds for one of those that you send by itself, as in a request, and for a list, a
-map, a tuple or a stand-in that has one. To go on sending it with no versions, wrap it in a
-`distinct` type whose line doesn't say `is_saved`.
-
-## Combining deciders
-`combine(left, right)` is a decider whose commands, events and rejections are `:left(…)` or
-`:right(…)`, and whose state is `Pair { left, right }`. The two share one history, and so one
-version. Combine the result again for three or more. That nests the events and states, so **anything
-that you've already saved has to be [converted first](#adding-a-decider-to-saved-data).**
-
-- `.routed(route)` lets it take your own flat type of command. `route` says who owns each one.
-- `left_events(events)` and `right_events(events)` give each one's share of the history.
+If you add an `upgrade` to a type inside one of these, Stet reports `old-bytes` because some code
+"can see how a type or a function is declared". That's this package's printing, and nothing is wrong.
+Run `stet accept` with the `:same` words that the errors give.
 
 ### Adding a decider to saved data
 **Saved data doesn't say how many deciders wrote it,** and the package doesn't guess. Under
@@ -312,7 +344,7 @@ that you've already saved has to be [converted first](#adding-a-decider-to-saved
 no error, and the third gets the second one's money.
 
 1. Stop whatever reads or writes the data, and back it up. If some of it is from
-   [an earlier copy](#if-you-saved-with-an-earlier-copy), follow those steps first.
+   [an earlier copy](#converting-what-an-earlier-copy-saved), follow those steps first.
 2. **Convert every event:** read it as the old type, wrap it in `:left`, and save it. That includes
    the events in a saved commit. Their order and all version numbers stay the same.
 3. **Discard your saved snapshots,** and rebuild them from the converted events. Or convert them too,
@@ -373,61 +405,6 @@ fn main() {
   Console.print(snapshot)  // {"version":2,"state":{"left":{"left":30,"right":70},"right":0}}
 }
 ```
-
-## Testing a decider
-`given(events).when(command)` is followed by `then(events)` or `then_rejected(reason)`. If the
-events are the expected ones, `then` applies them, so the test panics if `evolve` does. Any other
-outcome fails with a `Mismatch`, whose fields the test runner prints. If your types are printable,
-`"{mismatch}"` lays them out:
-
-    the event at index 0 is wrong
-      given:    [booked(7)]
-      state:    Set { 7 }
-      when:     book(8)
-      expected: accepted([booked(9)])
-      actual:   accepted([booked(8)])
-
-For a batch, `given_keys(events).when(batch)` takes a map of each key's events. It's followed by
-`then(events)`, with a list for each step, or by `then_rejected(step, reason)`. A step's version, if it
-gives one, has to be the number of events given for its key. A `BatchMismatch` names the first step
-that differs. In a string, it reads:
-
-    step 1, key "bob": the event at index 0 is wrong
-      given:    Map { "ann": [deposited(100)] }
-      when:     [Step { key: "ann", expected_version: 1, command: withdraw(30) }, Step { key: "bob", expected_version: 0, command: deposit(30) }]
-      expected: accepted([deposited(31)])
-      actual:   accepted([deposited(30)])
-
-A step at any version shows as `any`, there and in any other string:
-
-    step 1, key "shop": the event at index 0 is wrong
-      given:    Map { "ann": [deposited(100)] }
-      when:     [Step { key: "ann", expected_version: 1, command: withdraw(10) }, Step { key: "shop", expected_version: any, command: deposit(10) }]
-      expected: accepted([deposited(11)])
-      actual:   accepted([deposited(10)])
-
-The test runner's own report prints a step's fields instead. One at any version has
-`any_version: some(…)`, and the 0 after that means nothing. If the runner cuts a long report short,
-it names a file that has the whole of it.
-
-    deciders.Step<Text, Request> { key: "ann", any_version: none, expected_version: 1, command: withdraw(30) }
-    deciders.Step<Text, Request> { key: "bob", any_version: some(AnyVersion {  }), expected_version: 0, command: deposit(30) }
-
-## Printing
-A command's failure, a `Mismatch`, a `Snapshot`, a `Commit`, a `Decision`, an `Either` and a `Pair`
-each print whenever your types in them do, at any depth of combining. So do a batch's steps, commit,
-failures and test report.
-
-    the command was rejected: left(right("negative"))
-    Snapshot { version: 2, state: Pair { left: Set { 7 }, right: 5 } }
-    Commit { expected_version: 0, events: [booked(7)] }
-
-Each of your types has to print by itself. An optional, `()` and a list of bytes don't, so neither
-does a `Snapshot<Int?>` or an `Either<(), Text>`. To print one, put it in a `data` record or a
-variant, as in `data Slot { number: Int? }`. A decider whose types don't print can still be run,
-combined and tested.
-
-`Log.line` and `Console.line` treat these texts as data, so they quote and escape them.
 
 ## What's proved
 The proofs are for a decider over Ints that looks up its answers in arbitrary tables, so they don't
@@ -530,3 +507,40 @@ These are only tested:
 
 That a version stays within 2^56 is checked at run time. Nothing here can check that your storage's
 write is atomic.
+
+## If you used an earlier copy
+A new user can skip this section.
+
+- Earlier copies didn't need a step's pattern to end in `..`. Stet reports `fields-left` wherever you
+  have to add it.
+- If you ran `stet accept` with a copy that had no printing.stet, Stet reports `old-bytes` though
+  nothing is wrong. Run `stet accept` with the `:same` words that the errors give.
+
+### Converting what an earlier copy saved
+**A value with no recorded version is read as a first-version value,** as it is by itself. Earlier
+copies of this package recorded no versions in a `Snapshot`, `Commit`, `Decision`, `Either` or
+`Pair`, so 300 cents that one saved at version 2 would be upgraded again, and read as 30000. Nothing
+can tell such data from first-version data. First-version values need nothing done, and nor does
+anything inside a saved record of your own.
+
+If you have such data, do this **before you take this copy:**
+
+1. Stop whatever writes it, and back it up. Only you can tell which values were written after a type
+   got its second version, as from the date of that release.
+2. In a one-off program that has the earlier copy, read each of those as the types that it was
+   written with. Save it again as `Versioned(value)`, which writes just what this copy would. Leave
+   the first-version ones alone.
+
+       type Versioned = distinct Either<Payment, Text>
+       Versioned is Json, Bytes { is_saved = true }
+
+3. Discard your snapshots and rebuild them later, if they may have been folded from old events that
+   were read without their upgrade.
+4. Take this copy, for every program that reads or writes the data. If Stet reports `old-bytes`
+   because a type "is now read with its version", run `stet accept` with the `:lost` words that the
+   errors give. That deletes none of your data. Stet only reports this for types that are already in
+   saved/, so don't count on being warned.
+
+The same rule holds for one of those that you send by itself, as in a request, and for a list, a
+map, a tuple or a stand-in that has one. To go on sending it with no versions, wrap it in a
+`distinct` type whose line doesn't say `is_saved`.

@@ -20,7 +20,7 @@ END
 }
 
 report_test 'the event at index' 'show.given([:booked(7)]).when(:book(8)).then([:booked(9)])' \
-  'a booking' | check_example '# deciders'
+  'a booking' | check_example '## A first program'
 
 given='account.given_keys(Map<Text, List<Event>>.of_pairs([("ann", [:deposited(100)])]))'
 transfer='when(transfer).then([[:withdrawn(30)], [:deposited(31)]])'
