@@ -408,12 +408,17 @@ fn main() {
 
 ## What's proved
 The proofs are for a decider over Ints that looks up its answers in arbitrary tables, so they don't
-depend on what it decides. Other types run the same generic code, and are tested. The proofs cover
-calls that don't panic, unless they say more. [proved.stet](proved.stet) has the laws that span
-several calls.
+depend on what it decides. Its keys are Ints too. The proofs cover calls that don't panic, unless
+they say more. A claim about one call is on its function, and the laws that span several calls are
+in the file that each part below names.
 
 The proofs take a snapshot that you pass in at its word. Nothing checks that it came from the same
-history and functions, and with one that didn't, commands are decided on the wrong state.
+history and functions, and with one that didn't, commands are decided on the wrong state. Nor can
+anything here check that your storage's write is atomic. That a version stays within 2^56 is checked
+at run time.
+
+### Histories
+The laws are in [laws/histories.stet](laws/histories.stet).
 
 - `handle` appends nothing for a stale or rejected command. For an accepted one it appends exactly
   the events that `decide` gave for the latest state, and earlier events stay as they were.
@@ -427,86 +432,101 @@ history and functions, and with one that didn't, commands are decided on the wro
   resuming fails and changes nothing.
 - The package's `Stale` failures give the right versions, and so does `resume_to`'s `OutOfRange`.
 - `resume`, `resume_to` and `handle` apply each event that the snapshot gains once, and no other.
-  That they do no other work on the history or the state is only tested.
+
+### Combining
+The laws are in [laws/combining.stet](laws/combining.stet).
+
 - Two combined deciders each decide as they would alone, and have the state that their own events
   would give them alone. With `routed`, each command is decided by the owner that `route` names,
   and the states are the same as without it.
 - If two deciders' events are each wrapped in `:left`, then with a third on the right they rebuild to
-  the same version and the same two states, and the third has its initial state. Reading and saving
-  those events is only tested.
-- A given-when-then test passes exactly when `handle` would give that outcome. If it fails, the
-  `Mismatch` holds the true scenario, state and outcome, and names the first difference. That
-  it doesn't pass when `handle` would panic is only tested.
+  the same version and the same two states, and the third has its initial state.
 
-For batches, with Ints as keys:
+### The test kit
+The laws are in [laws/test_kit.stet](laws/test_kit.stet).
+
+- A given-when-then test of one command passes exactly when `handle` would give that outcome.
+- If it fails, the `Mismatch` holds the true scenario, state and outcome, and names the first
+  difference.
+
+### Batches
+The laws are in [laws/batches.stet](laws/batches.stet).
 
 - `handle_batch` changes no history if it fails, and at most brings snapshots up to date. If it
   succeeds, each key has the history and the snapshot that `handle` would give it for its own
   commands, sent one by one. A key that it doesn't name is left as it was, either way.
-- A batch is stale exactly when some step gives a number that isn't its key's version, and so never
-  for a step at any version. No number escapes the check, whether it's passed to `Step(…)`, written
-  in `Step { … }`, or set in a step that gave another.
 - `handle_batch` fails for just three causes, which it looks for in this order: a step is stale, a
   key's events don't reach its snapshot, or `decide` rejects a step. The failure names the first step
   with that cause and its key. A stale step has the right versions, and a rejected one its reason.
 - `prepare_batch` decides in the same way from the snapshots. Its commit lists each named key once,
-  and no other, with its version and just its events. That they're in order of first mention is only
-  tested.
+  and no other, with its version and just its events.
 - `Histories.append` and `apply_batch` take a commit exactly when it lists no key twice and all of
   its versions are current. Each key then gains just its own events. Otherwise nothing changes, and
   a `StaleKey` names the first stale key.
 - Of two commits that were current together, the second is refused exactly when it names a key that
   the first gave events.
-- `Histories.append` refuses a prepared commit if any of its keys isn't at the version that it was
-  decided at, even for a step at any version. That racing payers all get through by preparing again
-  is only tested.
 
-In the demos:
+### Steps' versions
+The laws are in [laws/step_versions.stet](laws/step_versions.stet).
+
+- A batch is stale exactly when some step gives a number that isn't its key's version, and so never
+  for a step at any version. No number escapes the check, whether it's passed to `Step(…)`, written
+  in `Step { … }`, or set in a step that gave another.
+- `Histories.append` refuses a prepared commit if any of its keys isn't at the version that it was
+  decided at, even for a step at any version.
+
+### The demos
+The claims are in each demo's own file. They take storage's answers at their word.
 
 - [The ledger](demo/ledger.stet) writes at most once for each request, at the sender's version, and
   only what `decide` says of all that it read. It always tries to write a request that's up to date
   and accepted, if both reads worked. It saves or returns a snapshot only after a confirmed write.
 - It reports `unreadable` exactly when a read failed, and then has sent no write. A write with no
-  answer is `unconfirmed`, and a conflict is `Stale` with the sender's version as `expected`. These
-  proofs take storage's answers at their word.
+  answer is `unconfirmed`, and a conflict is `Stale` with the sender's version as `expected`.
 - [The bank's transfer](demo/bank.stet) sends at most one write, which has both accounts at the
   sender's versions. It succeeds exactly when storage confirms that write, and only then saves a
-  snapshot. It's `unconfirmed` exactly when the write got no answer. What it reads, the amounts that
-  it writes, and what's in the snapshots that it saves and returns, are only tested. So is the name
-  that each snapshot is saved under.
+  snapshot. It's `unconfirmed` exactly when the write got no answer.
 - The bank's storage in memory gives exactly an account's events after the version asked for,
   wherever its history starts. The read fails just when they don't reach that version, and never
-  panics. That the transfer is then `unreadable`, and sends no write, is only tested.
+  panics.
 - [The account](demo/account.stet) accepts nothing that would overdraw it, overflow it, or close it
   with money left, and nothing once it's closed. A deposit or a withdrawal moves just the amount
-  that was asked for. That it accepts good requests is only tested.
+  that was asked for.
 
-These are only tested:
-
-- Anything else about three deciders combined, and the numbers in the `OutOfRange` of `rebuild`,
-  `resume` and `handle`.
-- The test kit for batches, `keys()`, `state_of`, and how a key's version, history and snapshot are
-  looked up, which the claims about batches share with the code. So are the key in a `DuplicateKey`,
-  and the `problem` in a key's or a step's failure.
-- Printing, the wording of reports, the saved forms, and upgrades inside them. These are tested from
-  a separate project that has added the package ([test/importer.sh](test/importer.sh)), as are types
-  that don't print.
-- The steps for rewriting what an earlier copy saved ([test/earlier_copy.sh](test/earlier_copy.sh)),
-  and for adding a decider ([test/third_decider.sh](test/third_decider.sh)).
-- That a caller can use a step's number as any other version
-  ([test/numbered_steps.sh](test/numbered_steps.sh)), and how the test runner shows a step
-  ([test/runner_report.sh](test/runner_report.sh)).
-- That a caller can't edit a `History`'s fields ([test/misuse.sh](test/misuse.sh)), and the examples
-  on this page ([test/readme.sh](test/readme.sh)).
-- The rest of the demos, including the writers who race, how often a snapshot is saved, and what's
-  reported for a request that's found stale or rejected before writing.
-- Running time. A million commands on a state that grows to a million entries take under a second,
-  and the same run replays them one at a time ([test/large.stet](test/large.stet)). So do a million
-  transfers among 100,000 accounts, and a batch of a million steps. A million batches on large
-  states show that none is copied ([test/large_batches.stet](test/large_batches.stet)).
-
-That a version stays within 2^56 is checked at run time. Nothing here can check that your storage's
-write is atomic.
+## What's only tested
+- **Other types.** Commands, events, states and keys that aren't Ints run the same generic code as
+  the proofs, but only tests try them.
+- **Histories.** Tests check the numbers in the `OutOfRange` of `rebuild`, `resume` and `handle`, and
+  that resuming and handling do no work on the history or the state beyond the events that they apply.
+- **Combining.** Tests cover everything about three deciders but the one law above. That includes
+  reading and saving their converted data ([test/third_decider.sh](test/third_decider.sh)).
+- **The test kit.** Tests check the whole kit for batches, and that a scenario doesn't pass when
+  `handle` would panic.
+- **Batches.** Tests check `keys()`, `state_of`, and how a key's version, history and snapshot are
+  looked up, which the claims share with the code. They also check that a commit's keys are in order
+  of first mention, the key in a `DuplicateKey`, and the `problem` in a key's or a step's failure.
+- **Steps' versions.** Tests check that racing payers all get through by preparing again, and that a
+  caller can use a step's number as any other version
+  ([test/numbered_steps.sh](test/numbered_steps.sh)).
+- **Printing and saving.** A separate project that has added the package tests printing, the wording
+  of reports, types that don't print, the saved forms, and upgrades inside them
+  ([test/importer.sh](test/importer.sh)). Other scripts check how the test runner shows a step
+  ([test/runner_report.sh](test/runner_report.sh)), and the steps for converting what an earlier copy
+  saved ([test/earlier_copy.sh](test/earlier_copy.sh)).
+- **The bank.** Tests check what a transfer reads, the amounts that it writes, what's in the
+  snapshots that it saves and returns, and the names that they're saved under. They also check that
+  it's `unreadable`, and sends no write, if an account's events don't reach its snapshot.
+- **The rest of the demos.** Tests check that the account accepts good requests, what becomes of
+  writers who race, how often a snapshot is saved, and what's reported for a request that's found
+  stale or rejected before writing.
+- **Running time.** A million commands on a state that grows to a million entries take under a
+  second, and the same run replays them one at a time ([test/large.stet](test/large.stet)). A million
+  transfers among 100,000 accounts take under a second too, as does a batch of a million steps. A
+  million batches on large states show that none is copied
+  ([test/large_batches.stet](test/large_batches.stet)).
+- **Misuse, and this page.** Scripts check that a caller can't edit a `History`'s fields
+  ([test/misuse.sh](test/misuse.sh)), and run the examples here ([test/readme.sh](test/readme.sh) and
+  [test/third_decider.sh](test/third_decider.sh)).
 
 ## If you used an earlier copy
 A new user can skip this section.
