@@ -32,15 +32,15 @@ None.
 10. A given-when-then test passes exactly when `handle`, or `handle_batch` for a batch, would give
     the outcome that the test names, and so never when it would panic.
 11. If a user's types print, then so do these in the user's own project, for deciders alone or
-    combined to any depth: failures, test reports, snapshots, steps, commits, decisions, and combined
-    commands, events, rejections and states. A decider whose types don't print can still be run,
-    combined and tested.
+    combined to any depth: failures, test reports, snapshots, steps, commits, decisions, and
+    combined commands, events, rejections and states. A decider whose types don't print can still be
+    run, combined and tested.
 12. A saved value means the same after an upgrade, whether it was saved by itself or at any depth
-    inside a snapshot, a commit (of a command or a batch), a decision, a combined value or a combined
-    state. No upgrade is skipped or run twice on what this copy saves. So each of those, when it's
-    saved by itself, records the version of every value in it that's past its first, and of no other.
-    A value with no recorded version is a first-version value. Inside a user's own type, that type
-    alone says whether versions are recorded.
+    inside a snapshot, a commit (of a command or a batch), a decision, a combined value or a
+    combined state. No upgrade is skipped or run twice on what this copy saves. So each of those,
+    when it's saved by itself, records the version of every value in it that's past its first, and
+    of no other. A value with no recorded version is a first-version value. Inside a user's own
+    type, that type alone says whether versions are recorded.
 13. The demo's ledger and bank never say that nothing was written when something may have been, and
     never report a write that storage hasn't confirmed as a success.
 14. The demo's storage gives exactly an account's events after the version asked for, wherever its

@@ -1,7 +1,7 @@
 # deciders
 
-This Stet package is for programs that keep a history of events and work out their state from it,
-as a ledger does for accounts, or a board game for moves. You write two pure functions: `decide` says
+This Stet package is for programs that keep a history of events and work out their state from it, as
+a ledger does for accounts, or a board game for moves. You write two pure functions: `decide` says
 whether a command yields events or a rejection, and `evolve` applies an event to a state. With an
 initial state, they make a **decider**.
 
@@ -65,9 +65,9 @@ the command, and settings as in `decide: decide_with(limits, _, _)`. Events are 
 [demo/main.stet](demo/main.stet) is a program that runs a bank account, alone, combined and in
 transfers that race.
 
-The next sections cover each job in turn. After them come [what's proved](#whats-proved),
-[what's only tested](#whats-only-tested), and advice for
-[users of an earlier copy](#if-you-used-an-earlier-copy).
+The next sections cover each job in turn, and the last two say [what's proved](#whats-proved) and
+[what's only tested](#whats-only-tested). If you used an earlier copy of the package, read
+[UPGRADING.md](UPGRADING.md) before you take this one, since you may have saved data to convert.
 
 ## Commands and snapshots
 A `Snapshot` is a version and the state at that version. To keep one, copy or save it.
@@ -276,9 +276,9 @@ outcome fails with a `Mismatch`, whose fields the test runner prints. If your ty
       actual:   accepted([booked(8)])
 
 For a batch, `given_keys(events).when(batch)` takes a map of each key's events. It's followed by
-`then(events)`, with a list for each step, or by `then_rejected(step, reason)`. A step's version, if it
-gives one, has to be the number of events given for its key. A `BatchMismatch` names the first step
-that differs. In a string, it reads:
+`then(events)`, with a list for each step, or by `then_rejected(step, reason)`. A step's version, if
+it gives one, has to be the number of events given for its key. A `BatchMismatch` names the first
+step that differs. In a string, it reads:
 
     step 1, key "bob": the event at index 0 is wrong
       given:    Map { "ann": [deposited(100)] }
@@ -327,29 +327,32 @@ lists, maps and optionals.
     {"left":{"amount":3}}                       a first-version payment, in dollars
     {"left":{"stet_version":2,"amount":300}}    the same payment at version 2, in cents
 
-These all count as saved types whatever they hold, so **run `stet accept` before a release** of a
-program that reads one by itself, and commit saved/. Stet then checks changes to your types in them.
+A value with no recorded version is read as a first-version value, whichever program wrote it.
+
+Those seven all count as saved types whatever they hold, so **run `stet accept` before a release**
+of a program that reads one by itself, and commit saved/. Stet then checks changes to your types in
+them.
 
 Inside a type of your own, it's that type's line that counts. Say `is_saved = true` there, or no
 versions are recorded and no upgrade runs.
 
 If you add an `upgrade` to a type inside one of these, Stet reports `old-bytes` because some code
-"can see how a type or a function is declared". That's this package's printing, and nothing is wrong.
-Run `stet accept` with the `:same` words that the errors give.
+"can see how a type or a function is declared". That's this package's printing, and nothing is
+wrong. Run `stet accept` with the `:same` words that the errors give.
 
 ### Adding a decider to saved data
 **Saved data doesn't say how many deciders wrote it,** and the package doesn't guess. Under
 `combine(first, second)`, `{"right":…}` is the second one's event. Under
-`combine(combine(first, second), third)`, it's the third's. If their events look alike, it reads with
-no error, and the third gets the second one's money.
+`combine(combine(first, second), third)`, it's the third's. If their events look alike, it reads
+with no error, and the third gets the second one's money.
 
 1. Stop whatever reads or writes the data, and back it up. If some of it is from
-   [an earlier copy](#converting-what-an-earlier-copy-saved), follow those steps first.
+   [an earlier copy](UPGRADING.md#converting-what-an-earlier-copy-saved), follow those steps first.
 2. **Convert every event:** read it as the old type, wrap it in `:left`, and save it. That includes
    the events in a saved commit. Their order and all version numbers stay the same.
-3. **Discard your saved snapshots,** and rebuild them from the converted events. Or convert them too,
-   as you must if you no longer have the events before one. Keep its version, put its state on the
-   left, and put the new decider's `initial` on the right.
+3. **Discard your saved snapshots,** and rebuild them from the converted events. Or convert them
+   too, as you must if you no longer have the events before one. Keep its version, put its state on
+   the left, and put the new decider's `initial` on the right.
 4. Switch every program to the new decider and the converted data together. If Stet reports
    `old-bytes`, run `stet accept` with the `:lost` words that the errors give, which deletes none of
    your data. It only reports that for types that are already in saved/.
@@ -408,9 +411,9 @@ fn main() {
 
 ## What's proved
 The proofs are for a decider over Ints that looks up its answers in arbitrary tables, so they don't
-depend on what it decides. Its keys are Ints too. The proofs cover calls that don't panic, unless
-they say more. A claim about one call is on its function, and the laws that span several calls are
-in the file that each part below names.
+depend on what it decides. The keys of its batches are Ints too. The proofs cover calls that don't
+panic, unless they say more. A claim about one call is on its function, and the laws that span
+several calls are in the file that each part below names.
 
 The proofs take a snapshot that you pass in at its word. Nothing checks that it came from the same
 history and functions, and with one that didn't, commands are decided on the wrong state. Nor can
@@ -423,8 +426,8 @@ The laws are in [laws/histories.stet](laws/histories.stet).
 - `handle` appends nothing for a stale or rejected command. For an accepted one it appends exactly
   the events that `decide` gave for the latest state, and earlier events stay as they were.
 - `handle` and `handle_batch` append events only once `evolve` has taken all of them, so a history
-  never gets one on which `evolve` panics. With your own storage the write comes first, so there only
-  `decide` can prevent that.
+  never gets one on which `evolve` panics. With your own storage the write comes first, so there
+  only `decide` can prevent that.
 - Of two commands that were prepared from one snapshot, a `History` gets the events of at most one.
   If the snapshot was up to date, that's the first one that has any.
 - Resuming a snapshot from any version equals rebuilding the whole history, and so does the snapshot
@@ -439,8 +442,8 @@ The laws are in [laws/combining.stet](laws/combining.stet).
 - Two combined deciders each decide as they would alone, and have the state that their own events
   would give them alone. With `routed`, each command is decided by the owner that `route` names,
   and the states are the same as without it.
-- If two deciders' events are each wrapped in `:left`, then with a third on the right they rebuild to
-  the same version and the same two states, and the third has its initial state.
+- If two deciders' events are each wrapped in `:left`, then with a third on the right they rebuild
+  to the same version and the same two states, and the third has its initial state.
 
 ### The test kit
 The laws are in [laws/test_kit.stet](laws/test_kit.stet).
@@ -456,8 +459,9 @@ The laws are in [laws/batches.stet](laws/batches.stet).
   succeeds, each key has the history and the snapshot that `handle` would give it for its own
   commands, sent one by one. A key that it doesn't name is left as it was, either way.
 - `handle_batch` fails for just three causes, which it looks for in this order: a step is stale, a
-  key's events don't reach its snapshot, or `decide` rejects a step. The failure names the first step
-  with that cause and its key. A stale step has the right versions, and a rejected one its reason.
+  key's events don't reach its snapshot, or `decide` rejects a step. The failure names the first
+  step with that cause and its key. A stale step has the right versions, and a rejected one its
+  reason.
 - `prepare_batch` decides in the same way from the snapshots. Its commit lists each named key once,
   and no other, with its version and just its events.
 - `Histories.append` and `apply_batch` take a commit exactly when it lists no key twice and all of
@@ -494,12 +498,13 @@ The claims are in each demo's own file. They take storage's answers at their wor
   that was asked for.
 
 ## What's only tested
-- **Other types.** Commands, events, states and keys that aren't Ints run the same generic code as
-  the proofs, but only tests try them.
-- **Histories.** Tests check the numbers in the `OutOfRange` of `rebuild`, `resume` and `handle`, and
-  that resuming and handling do no work on the history or the state beyond the events that they apply.
-- **Combining.** Tests cover everything about three deciders but the one law above. That includes
-  reading and saving their converted data ([test/third_decider.sh](test/third_decider.sh)).
+- **Other types.** Deciders and keys of other types run the same generic code that's proved for
+  Ints, and tests try several.
+- **Histories.** Tests check the numbers in the `OutOfRange` of `rebuild`, `resume` and `handle`,
+  and that resuming and handling do no work on the history or the state beyond the events that they
+  apply.
+- **Combining.** Apart from the one law above, three deciders combined are only tested. That
+  includes reading and saving their converted data ([test/third_decider.sh](test/third_decider.sh)).
 - **The test kit.** Tests check the whole kit for batches, and that a scenario doesn't pass when
   `handle` would panic.
 - **Batches.** Tests check `keys()`, `state_of`, and how a key's version, history and snapshot are
@@ -511,8 +516,8 @@ The claims are in each demo's own file. They take storage's answers at their wor
 - **Printing and saving.** A separate project that has added the package tests printing, the wording
   of reports, types that don't print, the saved forms, and upgrades inside them
   ([test/importer.sh](test/importer.sh)). Other scripts check how the test runner shows a step
-  ([test/runner_report.sh](test/runner_report.sh)), and the steps for converting what an earlier copy
-  saved ([test/earlier_copy.sh](test/earlier_copy.sh)).
+  ([test/runner_report.sh](test/runner_report.sh)), and the steps for converting what an earlier
+  copy saved ([test/earlier_copy.sh](test/earlier_copy.sh)).
 - **The bank.** Tests check what a transfer reads, the amounts that it writes, what's in the
   snapshots that it saves and returns, and the names that they're saved under. They also check that
   it's `unreadable`, and sends no write, if an account's events don't reach its snapshot.
@@ -520,47 +525,10 @@ The claims are in each demo's own file. They take storage's answers at their wor
   writers who race, how often a snapshot is saved, and what's reported for a request that's found
   stale or rejected before writing.
 - **Running time.** A million commands on a state that grows to a million entries take under a
-  second, and the same run replays them one at a time ([test/large.stet](test/large.stet)). A million
-  transfers among 100,000 accounts take under a second too, as does a batch of a million steps. A
-  million batches on large states show that none is copied
+  second, and the same run replays them one at a time ([test/large.stet](test/large.stet)). A
+  million transfers among 100,000 accounts take under a second too, as does a batch of a million
+  steps. A million batches on large states show that none is copied
   ([test/large_batches.stet](test/large_batches.stet)).
 - **Misuse, and this page.** Scripts check that a caller can't edit a `History`'s fields
-  ([test/misuse.sh](test/misuse.sh)), and run the examples here ([test/readme.sh](test/readme.sh) and
-  [test/third_decider.sh](test/third_decider.sh)).
-
-## If you used an earlier copy
-A new user can skip this section.
-
-- Earlier copies didn't need a step's pattern to end in `..`. Stet reports `fields-left` wherever you
-  have to add it.
-- If you ran `stet accept` with a copy that had no printing.stet, Stet reports `old-bytes` though
-  nothing is wrong. Run `stet accept` with the `:same` words that the errors give.
-
-### Converting what an earlier copy saved
-**A value with no recorded version is read as a first-version value,** as it is by itself. Earlier
-copies of this package recorded no versions in a `Snapshot`, `Commit`, `Decision`, `Either` or
-`Pair`, so 300 cents that one saved at version 2 would be upgraded again, and read as 30000. Nothing
-can tell such data from first-version data. First-version values need nothing done, and nor does
-anything inside a saved record of your own.
-
-If you have such data, do this **before you take this copy:**
-
-1. Stop whatever writes it, and back it up. Only you can tell which values were written after a type
-   got its second version, as from the date of that release.
-2. In a one-off program that has the earlier copy, read each of those as the types that it was
-   written with. Save it again as `Versioned(value)`, which writes just what this copy would. Leave
-   the first-version ones alone.
-
-       type Versioned = distinct Either<Payment, Text>
-       Versioned is Json, Bytes { is_saved = true }
-
-3. Discard your snapshots and rebuild them later, if they may have been folded from old events that
-   were read without their upgrade.
-4. Take this copy, for every program that reads or writes the data. If Stet reports `old-bytes`
-   because a type "is now read with its version", run `stet accept` with the `:lost` words that the
-   errors give. That deletes none of your data. Stet only reports this for types that are already in
-   saved/, so don't count on being warned.
-
-The same rule holds for one of those that you send by itself, as in a request, and for a list, a
-map, a tuple or a stand-in that has one. To go on sending it with no versions, wrap it in a
-`distinct` type whose line doesn't say `is_saved`.
+  ([test/misuse.sh](test/misuse.sh)), and run the examples here ([test/readme.sh](test/readme.sh)
+  and [test/third_decider.sh](test/third_decider.sh)).

@@ -1,5 +1,5 @@
 #!/bin/sh
-# Follows README.md's steps for a user who saved second-version values with an earlier copy of the
+# Follows UPGRADING.md's steps for a user who saved second-version values with an earlier copy of the
 # package. Afterwards, every event has to mean what it did when it was saved.
 set -eu
 . test/support/project.sh
@@ -46,7 +46,7 @@ fn main() {
 }
 END
 
-# The one-off program that rewrites an event of 300 cents, with README.md's own type.
+# The one-off program that rewrites an event of 300 cents, with UPGRADING.md's own type.
 cat > rewrite.stet <<END
 import acme/deciders { Either }
 import bytes { Bytes }
@@ -54,7 +54,7 @@ import codec
 import json { Json }
 import ./src/payments { Payment }
 
-$(sed -n 's/^ *\(\(type \)\{0,1\}Versioned .*\)/\1/p' "$readme")
+$(sed -n 's/^ *\(\(type \)\{0,1\}Versioned .*\)/\1/p' "$package/UPGRADING.md")
 
 fn main() {
   saved = codec.from_hex("c13afe81cc39192c01") else panic("expected hex")

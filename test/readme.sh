@@ -5,8 +5,8 @@ set -eu
 
 enter_project
 
-# Prints a test of a report that README.md shows. It takes the report's first words, the scenario that
-# has to fail with it, and a name for that scenario.
+# Prints a test of a report that README.md shows. It takes the report's first words, the scenario
+# that has to fail with it, and a name for that scenario.
 report_test() {
   cat <<END
 test "README.md's report on $3" {

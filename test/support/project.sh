@@ -38,8 +38,8 @@ expect_error() {
   fi
 }
 
-# Expects an `old-bytes` error, with these words if any are given, and accepts the change as
-# README.md says to.
+# Expects an `old-bytes` error, with these words if any are given, and accepts the change with the
+# `:lost` words that it gives, as a user is told to.
 accept_old_bytes() {
   expect_error "old-bytes: .*${1:-}"
   stet accept $(grep -o '[^ ]*:lost' said.txt | sort -u)
