@@ -28,7 +28,10 @@ fn main() {
   handling.finish()
 
   replaying = Timer("a rebuild, and a replay in a million steps", time_limit)
+  rebuilding = Timer("the rebuild alone", time_limit)
   rebuilt = theater.rebuild(history)
+  rebuilding.finish()
+
   var replay = theater.start()
   for version in 1..=command_count {
     theater.resume_to(edit replay, history, version)
